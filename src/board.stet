@@ -1,0 +1,59 @@
+// A position: what each cell holds. A cell is anything with a name, so a switch or the player's
+// hands are cells too. Contents are compared exactly, and nothing here knows what they mean.
+
+// What a cell holds if nothing is in it. Contents are JSON, ready to be written.
+pub const empty = "null"
+
+// The new contents of some cells, by the cell's name.
+pub type Changes = Map<Text, Text>
+
+// Empty cells aren't stored, so a board doesn't grow as a piece travels over it.
+pub type Board { cells: Map<Text, Text> = Map() }
+
+pub spec fn is_same(a: Board, b: Board) -> Bool {
+  every cell: Text { a.at(cell) == b.at(cell) }
+}
+
+// Whether making these changes to `from`, and no others, gives `to`.
+pub spec fn leads_to(from: Board, changes: Changes, to: Board) -> Bool {
+  every cell: Text { to.at(cell) == (changes.get(cell) else from.at(cell)) }
+}
+
+pub fn Board.new(cells: Changes) -> Board {
+  claim every cell: Text { result.at(cell) == (cells.get(cell) else empty) }
+
+  var board = Board {}
+  board.apply(cells)
+  board
+}
+
+pub fn Board.at(self, cell: Str) -> Str { @cells.get(cell) else empty }
+
+pub fn Board.apply(edit self, changes: Changes) {
+  claim leads_to(old self, changes, self)
+
+  for cell, contents in changes {
+    if contents == empty { @cells.swap_remove(cell) } else { @cells[cell] = contents }
+  }
+}
+
+// Returns the changes that would put the board back, once these have been made.
+pub fn Board.reverse_of(self, changes: Changes) -> Changes {
+  claim every cell: Text { result.has(cell) == changes.has(cell) }
+  claim every cell, contents in result { contents == @at(cell) }
+
+  var reverse_changes = Changes()
+  for cell, _ in changes { reverse_changes[cell] = @at(cell) }
+  reverse_changes
+}
+
+test "changes fill, replace and empty cells, and can be reversed" {
+  start = Board(Map.of_pairs([("a", "1"), ("b", "2"), ("c", "3")]))
+  changes: Changes = Map.of_pairs([("a", "null"), ("b", "9"), ("d", "4")])
+  var board = copy start
+  board.apply(changes)
+  expect board.cells == Map.of_pairs([("b", "9"), ("c", "3"), ("d", "4")])
+
+  board.apply(start.reverse_of(changes))
+  expect board == start
+}

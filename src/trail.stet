@@ -1,0 +1,97 @@
+// An unbroken run of moves, each of which starts where the one before it ended. Only the position
+// at its end is stored. The others exist for the proofs, and cost nothing when the program runs.
+import ./board { Board, Changes, is_same, leads_to }
+
+pub type Move {
+  pub readonly line: Int,    // Where it is in the recording.
+  pub readonly input: Text,  // What the player did, as JSON.
+  pub readonly changes: Changes,
+  pub readonly reverse_changes: Changes,
+
+  // The positions that the player was in just before and after making it.
+  pub readonly from: ProofOnly<Board>,
+  pub readonly to: ProofOnly<Board>,
+}
+  claim leads_to(@from, @changes, @to)
+  claim leads_to(@to, @reverse_changes, @from)
+
+pub type Trail {
+  pub readonly start: ProofOnly<Board>,
+  pub readonly moves: Deque<Move>,
+  pub readonly end: Board,
+}
+  claim if @moves.size == 0 { is_same(@start, @end) }
+  claim if @moves.size > 0 { is_same(@start, @moves[0].from) }
+  claim every i in 1..@moves.size { is_same(@moves[i - 1].to, @moves[i].from) }
+  claim if @moves.size > 0 { is_same(@moves[@moves.size - 1].to, @end) }
+
+pub fn Trail.new(start: Board) -> Trail {
+  claim is_same(result.start, start) and is_same(result.end, start) and result.moves.size == 0
+
+  Trail { start: proof_only(start), moves: Deque(), end: start }
+}
+
+// Makes a new move at the end. Every Move comes from here.
+pub fn Trail.play(edit self, line: Int, take input: Text, take changes: Changes) {
+  claim is_same(@start, old @start) and leads_to(old @end, old changes, @end)
+  claim @moves.size == old @moves.size + 1
+  claim is_same(@moves[@moves.size - 1].from, old @end)
+
+  spec from = @end
+  reverse_changes = @end.reverse_of(changes)
+  @end.apply(changes)
+  @moves.push_back(Move {
+    line,
+    input,
+    changes,
+    reverse_changes,
+    from: proof_only(from),
+    to: proof_only(@end),
+  })
+}
+
+// Adds a move that was first made on another trail.
+pub fn Trail.push(edit self, take move: Move) {
+  proved require is_same(move.from, @end)
+  claim is_same(@start, old @start) and is_same(@end, old move.to)
+  claim @moves.size == old @moves.size + 1
+
+  @end.apply(move.changes)
+  @moves.push_back(move)
+}
+
+// Drops the newest move, and returns to the position that it was made in.
+pub fn Trail.take_back(edit self) {
+  require @moves.size > 0
+  claim is_same(@start, old @start) and is_same(@end, old @moves[@moves.size - 1].from)
+  claim @moves.size == old @moves.size - 1
+
+  move = @moves.pop_back() else panic("the trail isn't empty")
+  @end.apply(move.reverse_changes)
+}
+
+// Removes the oldest move, which can then no longer be taken back.
+pub fn Trail.release(edit self) -> Move {
+  require @moves.size > 0
+  claim is_same(result.from, old @start) and is_same(result.to, @start)
+  claim is_same(@end, old @end)
+  claim @moves.size == old @moves.size - 1
+
+  move = @moves.pop_front() else panic("the trail isn't empty")
+  @start = move.to
+  move
+}
+
+test "moves leave from either end" {
+  var trail = Trail(Board(Map()))
+  for line in 1..=3 { trail.play(line, "", Map.of_pairs([("a", "{line}")])) }
+
+  var next = Trail(Board(Map()))
+  next.push(trail.release())
+  expect next.end.at("a") == "1" and trail.end.at("a") == "3"
+
+  trail.take_back()
+  expect trail.end.at("a") == "2"
+  trail.take_back()
+  expect trail.end.at("a") == "1" and trail.moves.is_empty()
+}
