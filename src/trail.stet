@@ -65,6 +65,7 @@ pub fn Trail.take_back(edit self) {
   require @moves.size > 0
   claim is_same(@start, old @start) and is_same(@end, old @moves[@moves.size - 1].from)
   claim @moves.size == old @moves.size - 1
+  claim every i in 0..@moves.size { identical(@moves[i], (old @moves)[i]) }
 
   move = @moves.pop_back() else panic("the trail isn't empty")
   @end.apply(move.reverse_changes)
