@@ -28,7 +28,7 @@ pub type Trail {
 pub fn Trail.new(start: Board) -> Trail {
   claim is_same(result.start, start) and is_same(result.end, start) and result.moves.size == 0
 
-  Trail { start: proof_only(start), moves: Deque(), end: start }
+  Trail { start: proof_only(start), moves: Deque(), end: copy start }
 }
 
 // Makes a new move at the end. Every Move comes from here.
