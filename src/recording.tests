@@ -1,0 +1,41 @@
+fn contents_of(logged: Str) -> Text { read_contents(json.parse(logged).root()) }
+
+test "each kind of line is read, and fields that the game adds are skipped" {
+  expect read_event(`{"type":"start","level":3,"cells":{"a":"wall"}}`)
+    == :start("3", Map.of_pairs([("a", `"wall"`)]))
+  expect read_event(`{"type":"move","ms":40,"move":{"click": [1, 2]},"cells":{"a":null}}`)
+    == :move(`{"click":[1,2]}`, Map.of_pairs([("a", "null")]))
+  expect read_event(`{"type":"undo"}`) == :undo
+  expect read_event(`{"type":"restart"}`) == :restart
+  expect read_event(`{"type":"end"}`) == :end
+  expect read_event(" ") is none
+}
+
+test "the same contents get the same spelling" {
+  expect contents_of("[]") == contents_of("null")
+  expect contents_of(`["key"]`) == contents_of(`"k\u0065y"`)
+  expect contents_of(`[ "goal", 2, true ]`) == `["goal",2,true]`
+}
+
+test "different contents stay different" {
+  contents = ["null", `"null"`, `""`, "0", `"0"`, "false", `["a","b"]`, `["b","a"]`, `"a\",\"b"`]
+  expect Set.of(contents.map(logged => contents_of(logged))).size == contents.size
+}
+
+test "a line that doesn't fit the format is refused" {
+  expect read_event(
+    each(
+      `{"type":"redo"}`,
+      `{"move":"up","cells":{}}`,
+      `{"type":"start","cells":{}}`,
+      `{"type":"move","cells":{}}`,
+      `{"type":"move","move":"up"}`,
+      `{"type":"move","move":"up","cells":[]}`,
+      `{"type":"move","move":"up","cells":{"a":{"id":1}}}`,
+      `{"type":"move","move":"up","cells":{"a":[["x"]]}}`,
+      `{"type":"move","move":"up","cells":{"a":"x","a":null}}`,
+      `{"type":"move","move":"up","cel`,
+      "[]",
+    )
+  ) fails json.Error { .. }
+}
