@@ -1,0 +1,69 @@
+// Turns the events of a recording into the entries of a replay, a level at a time.
+import ./board { Board, Changes }
+import ./recording { Event }
+import ./replay { Entry }
+import ./trimmer { Limits, Trimmer, UndoTooDeep }
+
+pub table Problem | message: LogLine {
+  no_level        | "a level has to begin with a start line"
+  undo_too_deep   | "this undo goes back too far to follow, so use a larger --undo-depth"
+}
+
+type Level { trimmer: Trimmer, played: Int = 0, kept: Int = 0 }
+
+pub type Filter { limits: Limits, level: Level? = none }
+
+pub fn Filter.new(limits: Limits) -> Filter { Filter { limits } }
+
+// Follows one event, and writes the entries that no longer have to wait.
+pub fn Filter.follow<E>(edit self, line: Int, take event: Event, write: fn(Entry) fails E) {
+  if @level is none and event is not :start(_, _) { fail Problem.no_level }
+
+  match take event {
+    :start(name, cells) => {
+      @end_level(write)
+      @level = Level { trimmer: Trimmer(Board(cells), @limits) }
+      write(:start(name, cells))
+    }
+    :move(input, cells) => @current().play(line, input, cells, write)
+    :undo => @current().undo()
+    :restart => @current().restart(line, write)
+    :end => @end_level(write)
+  }
+}
+
+// Writes the rest of the current level, if there is one.
+pub fn Filter.end_level<E>(edit self, write: fn(Entry) fails E) {
+  var level = @level.take() else return
+  level.write_moves(is_level_over: true, write)
+  write(:end(level.played, level.kept))
+}
+
+fn Filter.current(self) -> edit Level { @level else panic("a level has begun") }
+
+fn Level.play<E>(
+  edit self,
+  line: Int,
+  take input: Text,
+  take cells: Changes,
+  write: fn(Entry) fails E,
+) {
+  @played += 1
+  @trimmer.play(line, input, cells)
+  @write_moves(is_level_over: false, write)
+}
+
+fn Level.undo(edit self) {
+  @trimmer.undo() catch UndoTooDeep(_) { fail Problem.undo_too_deep }
+}
+
+fn Level.restart<E>(edit self, line: Int, write: fn(Entry) fails E) {
+  if @trimmer.restart() { write(:restart(line)) }
+}
+
+fn Level.write_moves<E>(edit self, is_level_over: Bool, write: fn(Entry) fails E) {
+  while @trimmer.next_move(is_level_over) is some(move) {
+    @kept += 1
+    write(:move(move.line, move.input, move.changes))
+  }
+}

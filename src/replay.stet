@@ -1,0 +1,30 @@
+// What a replay is made of, and how it's written.
+import json
+import ./board { Changes }
+
+pub type Entry =
+  | start(level: Text, cells: Changes)
+  | move(line: Int, input: Text, cells: Changes)
+  | restart(line: Int)
+  | end(played: Int, kept: Int)
+
+// One line of JSON, in the format of a recording.
+pub fn Entry.json(self) -> Text {
+  record = match self {
+    :start(level, cells) => typed("start").raw("level", level).raw("cells", cells_json(cells))
+    :move(line, input, cells) => {
+      typed("move").raw("move", input).int("line", line).raw("cells", cells_json(cells))
+    }
+    :restart(line) => typed("restart").int("line", line)
+    :end(played, kept) => typed("end").int("played", played).int("kept", kept)
+  }
+
+  record.finish()
+}
+
+fn typed(kind: Str) -> json.Writer { json.object().text("type", kind) }
+
+fn cells_json(cells: Changes) -> Text {
+  members = cells.map((cell, contents) => "{json.quote(cell)}:{contents}")
+  "\{{members.join(",")}}"
+}
