@@ -2,6 +2,7 @@
 import cli
 import io
 import ./filter { Filter, Problem }
+import ./meaning { Meaning }
 import ./recording
 import ./replay { Entry }
 import ./trimmer { Limits, MoveLimit }
@@ -11,20 +12,36 @@ data Options {
   file: cli.FileOrDash?,       // the recording, or else standard input
   window: MoveLimit = 10_000,  // cut round trips of up to N moves
   undo_depth: MoveLimit?,      // let the latest N moves be undone (default: the window)
+  ignore_cell: List<Text>,     // cells with names like this are decoration
+  ignore_piece: List<Text>,    // pieces like this are decoration
+  distinct: List<Text>,        // pieces like this aren't interchangeable, and keep their numbers
 }
 
 Options is cli.Cli {
-  file as "FILE", window as "-w --window N", undo_depth as "--undo-depth N"
+  file as "FILE",
+  window as "-w --window N",
+  undo_depth as "--undo-depth N",
+  ignore_cell as "--ignore-cell PATTERN",
+  ignore_piece as "--ignore-piece PATTERN",
+  distinct as "--distinct PATTERN"
+}
+
+fn Options.limits(self) -> Limits {
+  Limits { window: @window, undo_depth: @undo_depth else @window }
+}
+
+fn Options.meaning(self) -> Meaning {
+  Meaning { ignored_cells: @ignore_cell, ignored_pieces: @ignore_piece, distinct_pieces: @distinct }
 }
 
 data BadLine { line: Int, reason: LogLine }
 
 fn trim(options: Options, print: fn([u8]) fails io.Error) {
-  limits = Limits { window: options.window, undo_depth: options.undo_depth else options.window }
-  var filter = Filter(limits), line = 0
+  meant = options.meaning()
+  var filter = Filter(options.limits()), line = 0
   io.reader_or_stdin(options.file?.path()).each_line(bytes => {
     line += 1
-    event = recording.read_event(bytes) catch e { fail BadLine { line, reason: e.text() } }
+    event = recording.read_event(bytes, meant) catch e { fail BadLine { line, reason: e.text() } }
     filter.follow(line, event else return, entry => write(entry, print)) catch Problem(problem) {
       fail BadLine { line, reason: problem.message }
     }

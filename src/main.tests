@@ -33,6 +33,26 @@ test "each level becomes a replay without its wandering" with scenarios {
   })
 }
 
+test "swapping two crates is a round trip, unless something meaningful differs" with scenarios {
+  input = lines([
+    `{"type":"start","level":1,"cells":{"a":"crate#1","b":"crate#2","steps":0}}`,
+    `{"type":"move","move":"lift","cells":{"a":"dust","hands":"crate#1","steps":1}}`,
+    `{"type":"move","move":"slide","cells":{"a":["dust","crate#2"],"b":null,"steps":2}}`,
+    `{"type":"move","move":"drop","cells":{"b":"crate#1","hands":null,"steps":3}}`,
+  ])
+  with_tool(() => {
+    expect run_command("--ignore-cell steps --ignore-piece dust", input: input).stdout
+      .contains(`"kept":0`)
+    for options in [
+      "--ignore-cell steps",
+      "--ignore-piece dust",
+      "--ignore-cell steps --ignore-piece dust --distinct crate",
+    ] {
+      expect run_command(options, input: input).stdout.contains(`"kept":3`)
+    }
+  })
+}
+
 test "a restart that comes too late stays in the replay, with a warning" with scenarios {
   input = lines([start, step(1), step(2), step(3), restart, step(4)])
   with_tool(() => {

@@ -1,6 +1,8 @@
-// Reads one line of a recording. README.md describes the format.
+// Reads one line of a recording, and keeps only what's meaningful in its cells. README.md describes
+// the format.
 import json { Node }
 import ./board { Changes }
+import ./meaning { Meaning }
 
 // A level's name and a move's input are the game's own JSON, and are passed on unread.
 pub type Event =
@@ -11,14 +13,14 @@ pub type Event =
   | end
 
 // Returns none for a line that has no event.
-pub fn read_event(line: [u8]) -> Event? {
+pub fn read_event(line: [u8], meaning: Meaning) -> Event? {
   if line.trim().is_empty() { return none }
 
   record = json.parse(line)
   kind = record.at("type")
   match kind.text() {
-    "start" => :start(read_label(record.at("level")), read_cells(record.at("cells")))
-    "move" => :move(read_label(record.at("move")), read_cells(record.at("cells")))
+    "start" => :start(read_label(record.at("level")), read_cells(record.at("cells"), meaning))
+    "move" => :move(read_label(record.at("move")), read_cells(record.at("cells"), meaning))
     "undo" => :undo
     "restart" => :restart
     "end" => :end
@@ -31,19 +33,22 @@ fn read_label(label: Node) -> Text {
   label.json()
 }
 
-fn read_cells(cells: Node) -> Changes {
+fn read_cells(cells: Node, meaning: Meaning) -> Changes {
   var changes = Changes()
-  for cell in cells.entries() { changes[cell.name] = read_contents(cell.value) }
+  for cell in cells.entries() {
+    if meaning.has_cell(cell.name) { changes[cell.name] = read_contents(cell.value, meaning) }
+  }
+
   changes
 }
 
 // Spells the same contents in only one way, so that they can be compared as text.
-fn read_contents(contents: Node) -> Text {
+fn read_contents(contents: Node, meaning: Meaning) -> Text {
   var pieces = List<Text>()
   match contents.value() {
     :null => {}
-    :list(items) => for item in items { pieces.push(read_piece(item)) }
-    else => pieces.push(read_piece(contents))
+    :list(items) => for item in items { add_piece(edit pieces, item, meaning) }
+    else => add_piece(edit pieces, contents, meaning)
   }
 
   match pieces {
@@ -53,9 +58,10 @@ fn read_contents(contents: Node) -> Text {
   }
 }
 
-fn read_piece(piece: Node) -> Text {
+fn add_piece(edit pieces: List<Text>, piece: Node, meaning: Meaning) {
   match piece.value() {
-    :text(_) | :number(_) | :bool(_) => piece.json()
+    :text(name) => if meaning.of_piece(name) is some(meant) { pieces.push(json.quote(meant)) }
+    :number(_) | :bool(_) => pieces.push(piece.json())
     else => fail piece.error("must be a piece: a string, a number, true or false")
   }
 }

@@ -1,14 +1,18 @@
-fn contents_of(logged: Str) -> Text { read_contents(json.parse(logged).root()) }
+const plain = Meaning { ignored_cells: ["camera"], ignored_pieces: ["dust"] }
+
+fn event_of(line: Str) -> Event? { read_event(line, plain) }
+
+fn contents_of(logged: Str) -> Text { read_contents(json.parse(logged).root(), plain) }
 
 test "each kind of line is read, and fields that the game adds are skipped" {
-  expect read_event(`{"type":"start","level":3,"cells":{"a":"wall"}}`)
+  expect event_of(`{"type":"start","level":3,"cells":{"a":"wall"}}`)
     == :start("3", Map.of_pairs([("a", `"wall"`)]))
-  expect read_event(`{"type":"move","ms":40,"move":{"click": [1, 2]},"cells":{"a":null}}`)
+  expect event_of(`{"type":"move","ms":40,"move":{"click": [1, 2]},"cells":{"a":null}}`)
     == :move(`{"click":[1,2]}`, Map.of_pairs([("a", "null")]))
-  expect read_event(`{"type":"undo"}`) == :undo
-  expect read_event(`{"type":"restart"}`) == :restart
-  expect read_event(`{"type":"end"}`) == :end
-  expect read_event(" ") is none
+  expect event_of(`{"type":"undo"}`) == :undo
+  expect event_of(`{"type":"restart"}`) == :restart
+  expect event_of(`{"type":"end"}`) == :end
+  expect event_of(" ") is none
 }
 
 test "the same contents get the same spelling" {
@@ -17,13 +21,19 @@ test "the same contents get the same spelling" {
   expect contents_of(`[ "goal", 2, true ]`) == `["goal",2,true]`
 }
 
+test "decoration and the numbers on pieces are left out" {
+  expect contents_of(`["dust","crate#4"]`) == `"crate"`
+  expect contents_of(`"dust"`) == "null"
+  expect event_of(`{"type":"move","move":1,"cells":{"camera":{"x":1}}}`) == :move("1", Map())
+}
+
 test "different contents stay different" {
   contents = ["null", `"null"`, `""`, "0", `"0"`, "false", `["a","b"]`, `["b","a"]`, `"a\",\"b"`]
   expect Set.of(contents.map(logged => contents_of(logged))).size == contents.size
 }
 
 test "a line that doesn't fit the format is refused" {
-  expect read_event(
+  expect event_of(
     each(
       `{"type":"redo"}`,
       `{"move":"up","cells":{}}`,
