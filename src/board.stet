@@ -37,6 +37,16 @@ pub fn Board.apply(edit self, changes: Changes) {
   }
 }
 
+// Drops each change that leaves its cell as it is.
+pub fn Board.real_changes(self, take changes: Changes) -> Changes {
+  claim every cell: Text {
+    (result.get(cell) else @at(cell)) == ((old changes).get(cell) else @at(cell))
+  }
+
+  changes.retain((cell, contents) => contents != @at(cell))
+  changes
+}
+
 // Returns the changes that would put the board back, once these have been made.
 pub fn Board.reverse_of(self, changes: Changes) -> Changes {
   claim every cell: Text { result.has(cell) == changes.has(cell) }

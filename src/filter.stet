@@ -1,7 +1,8 @@
 // Turns the events of a recording into the entries of a replay, a level at a time.
 import ./board { Board, Changes }
+import ./detour { Detour }
 import ./recording { Event }
-import ./replay { Entry }
+import ./replay { Entry, Note }
 import ./trimmer { Limits, Trimmer, UndoTooDeep }
 
 pub table Problem | message: LogLine {
@@ -26,7 +27,7 @@ pub fn Filter.follow<E>(edit self, line: Int, take event: Event, write: fn(Entry
       write(:start(name, cells))
     }
     :move(input, cells) => @current().play(line, input, cells, write)
-    :undo => @current().undo()
+    :undo => @current().undo(line)
     :restart => @current().restart(line, write)
     :end => @end_level(write)
   }
@@ -36,7 +37,9 @@ pub fn Filter.follow<E>(edit self, line: Int, take event: Event, write: fn(Entry
 pub fn Filter.end_level<E>(edit self, write: fn(Entry) fails E) {
   var level = @level.take() else return
   level.write_moves(is_level_over: true, write)
-  write(:end(level.played, level.kept))
+  Level { trimmer, played, kept } = take level
+  write_note(kept, trimmer.abandon(), write)
+  write(:end(played, kept))
 }
 
 fn Filter.current(self) -> edit Level { @level else panic("a level has begun") }
@@ -53,17 +56,31 @@ fn Level.play<E>(
   @write_moves(is_level_over: false, write)
 }
 
-fn Level.undo(edit self) {
-  @trimmer.undo() catch UndoTooDeep(_) { fail Problem.undo_too_deep }
+fn Level.undo(edit self, line: Int) {
+  @trimmer.undo(line) catch UndoTooDeep(_) { fail Problem.undo_too_deep }
 }
 
 fn Level.restart<E>(edit self, line: Int, write: fn(Entry) fails E) {
-  if @trimmer.restart() { write(:restart(line)) }
+  if @trimmer.restart(line) { write(:restart(line)) }
 }
 
 fn Level.write_moves<E>(edit self, is_level_over: Bool, write: fn(Entry) fails E) {
   while @trimmer.next_move(is_level_over) is some(move) {
+    write_note(@kept, move.detour, write)
     @kept += 1
     write(:move(move.line, move.input, move.changes))
   }
+}
+
+fn write_note<E>(after: Int, detour: Detour, write: fn(Entry) fails E) {
+  lines = detour.lines else return
+  write(:note(Note {
+    after,
+    lines: [lines.first, lines.last],
+    moves: detour.moves,
+    round_trips: detour.round_trips,
+    undos: detour.undos,
+    restarts: detour.restarts,
+    around: detour.busiest_cells(),
+  }))
 }

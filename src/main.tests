@@ -22,7 +22,9 @@ test "each level becomes a replay without its wandering" with scenarios {
     lines([start, step(1), restart, step(2), step(3), undo, "", step(4), step(2), start, step(5)])
   replay = lines([
     start,
+    `{"type":"note","after":0,"lines":[2,3],"moves":1,"round_trips":0,"undos":0,"restarts":1,"around":["at"]}`,
     kept(2, line: 4),
+    `{"type":"note","after":1,"lines":[5,9],"moves":3,"round_trips":1,"undos":1,"restarts":0,"around":["at"]}`,
     `{"type":"end","played":5,"kept":1}`,
     start,
     kept(5, line: 11),
@@ -61,6 +63,7 @@ test "a restart that comes too late stays in the replay, with a warning" with sc
         start,
         kept(1, line: 2),
         `{"type":"restart","line":5}`,
+        `{"type":"note","after":1,"lines":[3,5],"moves":2,"round_trips":0,"undos":0,"restarts":1,"around":["at"]}`,
         kept(4, line: 6),
         `{"type":"end","played":4,"kept":2}`,
       ]),

@@ -24,7 +24,8 @@ pub fn read_event(line: [u8], meaning: Meaning) -> Event? {
     "undo" => :undo
     "restart" => :restart
     "end" => :end
-    else => fail kind.error("must be start, move, undo, restart or end")
+    "note" => none  // So that a replay can be read as a recording.
+    else => fail kind.error("must be start, move, undo, restart, end or note")
   }
 }
 

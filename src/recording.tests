@@ -12,7 +12,7 @@ test "each kind of line is read, and fields that the game adds are skipped" {
   expect event_of(`{"type":"undo"}`) == :undo
   expect event_of(`{"type":"restart"}`) == :restart
   expect event_of(`{"type":"end"}`) == :end
-  expect event_of(" ") is none
+  expect event_of(each(" ", `{"type":"note","after":2}`)) is none
 }
 
 test "the same contents get the same spelling" {

@@ -1,12 +1,14 @@
 // An unbroken run of moves, each of which starts where the one before it ended. Only the position
 // at its end is stored. The others exist for the proofs, and cost nothing when the program runs.
 import ./board { Board, Changes, is_same, leads_to }
+import ./detour { Detour }
 
 pub type Move {
   pub readonly line: Int,    // Where it is in the recording.
   pub readonly input: Text,  // What the player did, as JSON.
   pub readonly changes: Changes,
   pub readonly reverse_changes: Changes,
+  pub readonly detour: Detour = Detour {},  // What was cut just before it.
 
   // The positions that the player was in just before and after making it.
   pub readonly from: ProofOnly<Board>,
@@ -19,6 +21,7 @@ pub type Trail {
   pub readonly start: ProofOnly<Board>,
   pub readonly moves: Deque<Move>,
   pub readonly end: Board,
+  detour: Detour = Detour {},  // What has been cut since the last move.
 }
   claim if @moves.size == 0 { is_same(@start, @end) }
   claim if @moves.size > 0 { is_same(@start, @moves[0].from) }
@@ -32,12 +35,13 @@ pub fn Trail.new(start: Board) -> Trail {
 }
 
 // Makes a new move at the end. Every Move comes from here.
-pub fn Trail.play(edit self, line: Int, take input: Text, take changes: Changes) {
-  claim is_same(@start, old @start) and leads_to(old @end, old changes, @end)
+pub fn Trail.play(edit self, line: Int, take input: Text, take logged: Changes) {
+  claim is_same(@start, old @start) and leads_to(old @end, old logged, @end)
   claim @moves.size == old @moves.size + 1
   claim is_same(@moves[@moves.size - 1].from, old @end)
 
   spec from = @end
+  changes = @end.real_changes(logged)
   reverse_changes = @end.reverse_of(changes)
   @end.apply(changes)
   @moves.push_back(Move {
@@ -45,6 +49,7 @@ pub fn Trail.play(edit self, line: Int, take input: Text, take changes: Changes)
     input,
     changes,
     reverse_changes,
+    detour: replace(edit @detour, Detour {}),
     from: proof_only(from),
     to: proof_only(@end),
   })
@@ -57,6 +62,7 @@ pub fn Trail.push(edit self, take move: Move) {
   claim @moves.size == old @moves.size + 1
 
   @end.apply(move.changes)
+  move.detour.merge(replace(edit @detour, Detour {}))
   @moves.push_back(move)
 }
 
@@ -69,6 +75,20 @@ pub fn Trail.take_back(edit self) {
 
   move = @moves.pop_back() else panic("the trail isn't empty")
   @end.apply(move.reverse_changes)
+  @detour.merge(Detour.of_move(move.line, move.changes))
+  @detour.merge(take move.detour)
+}
+
+pub fn Trail.note(edit self, take detour: Detour) {
+  claim identical(self, Trail { ..old self, detour: @detour })
+
+  @detour.merge(detour)
+}
+
+// Gives up all the moves that are left, and returns them as part of the trail's last detour.
+pub fn Trail.abandon(take self) -> Detour {
+  while @moves.size > 0 { @take_back() }
+  @detour
 }
 
 // Removes the oldest move, which can then no longer be taken back.

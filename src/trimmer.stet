@@ -4,6 +4,7 @@
 // The order matters. If round trips were cut first, an undo could land inside one, in a position
 // that no kept move leads to.
 import ./board { Board, Changes, is_same, leads_to }
+import ./detour { Detour }
 import ./trail { Move, Trail }
 import ./window { Window }
 
@@ -51,7 +52,7 @@ pub fn Trimmer.play(edit self, line: Int, take input: Text, take changes: Change
 }
 
 // Takes back the latest move that still stands. At the start of a level, it does nothing.
-pub fn Trimmer.undo(edit self) {
+pub fn Trimmer.undo(edit self, line: Int) {
   claim fails == (old @history.moves.size == 0 and old @has_left_history)
   claim is_same(
     @played(),
@@ -64,17 +65,25 @@ pub fn Trimmer.undo(edit self) {
   } else if @has_left_history {
     fail UndoTooDeep {}
   }
+
+  @history.note(Detour.of_undo(line))
 }
 
 // Drops every move that's held. Returns true if others have already been given out, in which case
 // the replay has to restart too.
-pub fn Trimmer.restart(edit self) -> Bool {
+pub fn Trimmer.restart(edit self, line: Int) -> Bool {
   claim is_same(@played(), old @start) and is_same(@replayed(), old @start)
   claim result or is_same(@replayed(), (old self).replayed())
   claim result == old @has_left_window
 
   must_replay_restart = @has_left_window
-  self = Trimmer(@start, @limits)
+  fresh = Trimmer(copy @start, @limits)
+  var detour = replace(edit self, fresh).abandon()
+
+  // Only the part of the attempt that reached the window was searched, so that count would mislead.
+  detour.round_trips = 0
+  detour.merge(Detour.of_restart(line))
+  @history.note(detour)
   must_replay_restart
 }
 
@@ -104,6 +113,14 @@ pub fn Trimmer.next_move(edit self, is_level_over: Bool) -> Move? {
   }
 
   if is_level_over and @window.trail.moves.size > 0 { @release() } else { none }
+}
+
+// Returns all that came after the last move that was given out, as one detour.
+pub fn Trimmer.abandon(take self) -> Detour {
+  Trimmer { history, window, .. } = take self
+  var detour = window.abandon()
+  detour.merge(history.abandon())
+  detour
 }
 
 fn Trimmer.release(edit self) -> Move {

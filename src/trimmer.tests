@@ -4,8 +4,8 @@ fn trim(walk: Str, window: MoveLimit = 100, undo_depth: MoveLimit = 100) -> Text
   var replay = List<Text>()
   for word in walk.words() {
     match word {
-      "undo" => trimmer.undo()
-      "restart" => if trimmer.restart() { replay.push("restart") }
+      "undo" => trimmer.undo(0)
+      "restart" => if trimmer.restart(0) { replay.push("restart") }
       else => trimmer.play(0, word, Map.of_pairs([("at", "{word}")]))
     }
 

@@ -5,6 +5,7 @@
 // a cut, so two positions with one fingerprint can never cause a wrong one.
 import xxh
 import ./board { Board, Changes, is_same }
+import ./detour { Detour }
 import ./trail { Move, Trail }
 
 pub type Window {
@@ -38,6 +39,10 @@ pub fn Window.add(edit self, take move: Move) {
   if not @visited.has(@end_fingerprint) { return }
 
   first = find_round_trip(@trail) else return
+
+  // One move that changes nothing is cut too, but nobody would call it a round trip.
+  if @trail.moves.size - first > 1 { @trail.note(Detour { round_trips: 1 }) }
+
   spec reached = @trail.end
   while @trail.moves.size > first {
     invariant is_same(
@@ -59,6 +64,8 @@ pub fn Window.release(edit self) -> Move {
   @start_fingerprint ^= fingerprint_change(@trail.moves[0])
   @trail.release()
 }
+
+pub fn Window.abandon(take self) -> Detour { @trail.abandon() }
 
 fn Window.take_back(edit self) {
   @end_fingerprint ^= fingerprint_change(@trail.moves[@trail.moves.size - 1])
