@@ -8,6 +8,8 @@ import ./trimmer { Limits, Trimmer, UndoTooDeep }
 pub table Problem | message: LogLine {
   no_level        | "a level has to begin with a start line"
   undo_too_deep   | "this undo goes back too far to follow, so use a larger --undo-depth"
+  wrong_undo      | "this undo's cells don't put back the position before the latest move"
+  wrong_restart   | "this restart's cells don't put back the level's first position"
 }
 
 type Level { trimmer: Trimmer, played: Int = 0, kept: Int = 0 }
@@ -27,8 +29,8 @@ pub fn Filter.follow<E>(edit self, line: Int, take event: Event, write: fn(Entry
       write(:start(name, cells))
     }
     :move(input, cells) => @current().play(line, input, cells, write)
-    :undo => @current().undo(line)
-    :restart => @current().restart(line, write)
+    :undo(cells) => @current().undo(line, cells)
+    :restart(cells) => @current().restart(line, cells, write)
     :end => @end_level(write)
   }
 }
@@ -56,11 +58,16 @@ fn Level.play<E>(
   @write_moves(is_level_over: false, write)
 }
 
-fn Level.undo(edit self, line: Int) {
+// A game that logs an undo's cells shows what it means by one. If that differs, every position from
+// here on would be wrong.
+fn Level.undo(edit self, line: Int, cells: Changes?) {
+  is_as_logged = cells.map(logged => @trimmer.is_undo(logged)) else true
   @trimmer.undo(line) catch UndoTooDeep(_) { fail Problem.undo_too_deep }
+  if not is_as_logged { fail Problem.wrong_undo }
 }
 
-fn Level.restart<E>(edit self, line: Int, write: fn(Entry) fails E) {
+fn Level.restart<E>(edit self, line: Int, cells: Changes?, write: fn(Entry) fails E) {
+  if cells is some(logged) and not @trimmer.is_restart(logged) { fail Problem.wrong_restart }
   if @trimmer.restart(line) { write(:restart(line)) }
 }
 

@@ -92,6 +92,30 @@ test "a recording that can't be followed is refused, and its replay has no end l
   })
 }
 
+fn with_cells(event: Str, cells: Str) -> Text { event.replace("}", ",\"cells\":{cells}}") }
+
+test "the cells of an undo or a restart have to agree with the board" with scenarios {
+  wrong_undo = "this undo's cells don't put back the position before the latest move"
+  wrong_restart = "this restart's cells don't put back the level's first position"
+  with_tool(() => {
+    for (event, problem) in [(undo, wrong_undo), (restart, wrong_restart)] {
+      for cells in [`{"at":0}`, `{"at":0,"door":null}`] {
+        expect run_command("", input: lines([start, step(1), with_cells(event, cells)]))
+          == run_command("", input: lines([start, step(1), event]))
+      }
+
+      for cells in [`{}`, `{"at":2}`, `{"at":0,"door":"open"}`] {
+        expect run_command("", input: lines([start, step(1), with_cells(event, cells)]))
+          == refused(lines([start]), "line 3: {problem}")
+      }
+    }
+
+    // This game lets a restart be undone.
+    expect run_command("", input: lines([start, step(1), restart, with_cells(undo, `{"at":1}`)]))
+      == refused(lines([start]), "line 4: {wrong_undo}")
+  })
+}
+
 test "an end line closes its level" with scenarios {
   with_tool(() => {
     expect run_command("", input: lines([start, `{"type":"end"}`, undo])) == refused(

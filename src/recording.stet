@@ -8,8 +8,8 @@ import ./meaning { Meaning }
 pub type Event =
   | start(level: Text, cells: Changes)
   | move(input: Text, cells: Changes)
-  | undo
-  | restart
+  | undo(cells: Changes?)
+  | restart(cells: Changes?)
   | end
 
 // Returns none for a line that has no event.
@@ -21,8 +21,8 @@ pub fn read_event(line: [u8], meaning: Meaning) -> Event? {
   match kind.text() {
     "start" => :start(read_label(record.at("level")), read_cells(record.at("cells"), meaning))
     "move" => :move(read_label(record.at("move")), read_cells(record.at("cells"), meaning))
-    "undo" => :undo
-    "restart" => :restart
+    "undo" => :undo(read_optional_cells(record.at("cells"), meaning))
+    "restart" => :restart(read_optional_cells(record.at("cells"), meaning))
     "end" => :end
     "note" => none  // So that a replay can be read as a recording.
     else => fail kind.error("must be start, move, undo, restart, end or note")
@@ -41,6 +41,10 @@ fn read_cells(cells: Node, meaning: Meaning) -> Changes {
   }
 
   changes
+}
+
+fn read_optional_cells(cells: Node, meaning: Meaning) -> Changes? {
+  if cells.has_value() { read_cells(cells, meaning) } else { none }
 }
 
 // Spells the same contents in only one way, so that they can be compared as text.

@@ -9,8 +9,9 @@ test "each kind of line is read, and fields that the game adds are skipped" {
     == :start("3", Map.of_pairs([("a", `"wall"`)]))
   expect event_of(`{"type":"move","ms":40,"move":{"click": [1, 2]},"cells":{"a":null}}`)
     == :move(`{"click":[1,2]}`, Map.of_pairs([("a", "null")]))
-  expect event_of(`{"type":"undo"}`) == :undo
-  expect event_of(`{"type":"restart"}`) == :restart
+  expect event_of(`{"type":"undo"}`) == :undo(none)
+  expect event_of(`{"type":"undo","cells":{}}`) == :undo(Changes())
+  expect event_of(`{"type":"restart"}`) == :restart(none)
   expect event_of(`{"type":"end"}`) == :end
   expect event_of(each(" ", `{"type":"note","after":2}`)) is none
 }

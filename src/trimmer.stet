@@ -69,6 +69,23 @@ pub fn Trimmer.undo(edit self, line: Int) {
   @history.note(Detour.of_undo(line))
 }
 
+// Whether `logged` is what an undo would do to the board now.
+pub fn Trimmer.is_undo(self, logged: Changes) -> Bool {
+  changes = @history.end.real_changes(logged)
+  if @history.moves.last() is some(move) {
+    changes == move.reverse_changes
+  } else {
+    changes.is_empty()
+  }
+}
+
+// Whether `logged` is what a restart would do to the board now.
+pub fn Trimmer.is_restart(self, logged: Changes) -> Bool {
+  var position = copy @history.end
+  position.apply(logged)
+  position == @start
+}
+
 // Drops every move that's held. Returns true if others have already been given out, in which case
 // the replay has to restart too.
 pub fn Trimmer.restart(edit self, line: Int) -> Bool {
