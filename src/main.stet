@@ -15,6 +15,7 @@ data Options {
   ignore_cell: List<Text>,     // cells with names like this are decoration
   ignore_piece: List<Text>,    // pieces like this are decoration
   distinct: List<Text>,        // pieces like this aren't interchangeable, and keep their numbers
+  text: Bool,                  // print moves and notes for a person to read, and not JSON
 }
 
 Options is cli.Cli {
@@ -42,22 +43,26 @@ fn trim(options: Options, print: fn([u8]) fails io.Error) {
   io.reader_or_stdin(options.file?.path()).each_line(bytes => {
     line += 1
     event = recording.read_event(bytes, meant) catch e { fail BadLine { line, reason: e.text() } }
-    filter.follow(line, event else return, entry => write(entry, print)) catch Problem(problem) {
+    filter.follow(
+      line,
+      event else return,
+      entry => write(entry, options, print),
+    ) catch Problem(problem) {
       fail BadLine { line, reason: problem.message }
     }
   })
 
-  filter.end_level(entry => write(entry, print))
+  filter.end_level(entry => write(entry, options, print))
 }
 
-fn write(entry: Entry, print: fn([u8]) fails io.Error) {
+fn write(entry: Entry, options: Options, print: fn([u8]) fails io.Error) {
   if entry is :restart(line) {
     Log.line(
       "trim-wandering: line {line}: this restart came too late to cut, so use a larger --window"
     )
   }
 
-  print("{entry.json()}\n")
+  print("{if options.text { entry.text() } else { entry.json() }}\n")
 }
 
 fn main() -> u8 {

@@ -125,6 +125,27 @@ test "an end line closes its level" with scenarios {
   })
 }
 
+const cellar: [u8] = embed "../examples/cellar.jsonl"
+
+test "the README's example keeps the walk to the switch" with scenarios {
+  replay = """
+    Level cellar
+        ~ lines 2-8: cut 6 moves (1 round trip, 1 restart) around 1,1 0,1 0,2
+      right
+      up
+      down
+      right
+        ~ lines 13-14: cut 1 move (1 undo) around 2,1 2,2
+      right
+    Kept 5 of 12 moves.
+
+    """
+  with_tool(() => {
+    expect run_command("--text --ignore-cell steps", input: cellar.utf8_lossy())
+      == CommandResult { stdout: replay }
+  })
+}
+
 test "files and options" with scenarios {
   with_tool(() => {
     expect run_command("in") == run_command("-", input: start)

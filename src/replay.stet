@@ -1,5 +1,6 @@
 // What a replay is made of, and how it's written.
 import json
+import printf
 import ./board { Changes }
 
 pub type Entry =
@@ -47,4 +48,36 @@ fn typed(kind: Str) -> json.Writer { json.object().text("type", kind) }
 fn cells_json(cells: Changes) -> Text {
   members = cells.map((cell, contents) => "{json.quote(cell)}:{contents}")
   "\{{members.join(",")}}"
+}
+
+// One line for a person to read. It leaves out the cells.
+pub fn Entry.text(self) -> Text {
+  // Names come from a tester's file, so they mustn't be able to control the terminal.
+  printf.replace_control_chars(match self {
+    :start(level, _) => "Level {label(level)}"
+    :move(_, input, _) => "  {label(input)}"
+    :note(note) => "    ~ {note.text()}"
+    :restart(_) => "  (restart)"
+    :end(played, kept) => "Kept {kept.with_commas()} of {played.with_noun("move")}."
+  })
+}
+
+fn label(given: Str) -> Text { json.unquote(given) else given }
+
+fn Note.text(self) -> Text {
+  [first, last] = @lines
+  var text = if first == last { "line {first}" } else { "lines {first}-{last}" }
+  text.add(": cut {@moves.with_noun("move")}")
+
+  causes = [(@round_trips, "round trip"), (@undos, "undo"), (@restarts, "restart")].filter_map(
+    ((count, noun)) => if count > 0 { count.with_noun(noun) } else { none }
+  )
+  if not causes.is_empty() { text.add(" ({causes.join(", ")})") }
+  if not @around.is_empty() { text.add(" around {@around.join(" ")}") }
+  text
+}
+
+test "text shows any name safely" {
+  expect Entry.start(`"a\u001b[2J\nb"`, Map()).text() == "Level a\u{fffd}[2J\u{fffd}b"
+  expect Entry.move(2, `{"tap":3}`, Map()).text() == `  {"tap":3}`
 }
