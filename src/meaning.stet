@@ -20,6 +20,10 @@ pub fn Meaning.of_piece(self, piece: Str) -> Str? {
 
 // Drops a piece's number. Anything else after a # may be state, as in lever#2:up, so it all stays.
 fn kind_of(piece: Str) -> Str {
+  claim piece.starts_with(result)
+  claim if result.size < piece.size { piece[result.size] == '#' }
+  claim every i in result.size + 1..piece.size { piece[i].is_digit() }
+
   (kind, some(number)) = piece.cut('#') else return piece
   is_numbered =
     not kind.is_empty() and not number.is_empty() and number.bytes.all(b => b.is_digit())

@@ -30,6 +30,7 @@ pub type Trimmer {
   claim is_same(@window.trail.end, @history.start)
   claim @has_left_window or is_same(@window.trail.start, @start)
   claim @window.trail.moves.size <= @limits.window
+  claim every method { is_same(@start, old @start) and @limits == old @limits }
 
 // Where the player is now.
 pub spec fn Trimmer.played(self) -> Board { @history.end }
@@ -39,7 +40,7 @@ pub spec fn Trimmer.replayed(self) -> Board { @window.trail.start }
 
 pub fn Trimmer.new(take start: Board, limits: Limits) -> Trimmer {
   claim is_same(result.played(), old start) and is_same(result.replayed(), old start)
-  claim is_same(result.start, old start)
+  claim is_same(result.start, old start) and result.limits == limits
 
   Trimmer { limits, history: Trail(start), window: Window(start), start }
 }
@@ -47,6 +48,8 @@ pub fn Trimmer.new(take start: Board, limits: Limits) -> Trimmer {
 pub fn Trimmer.play(edit self, line: Int, take input: Text, take changes: Changes) {
   claim leads_to((old self).played(), old changes, @played())
   claim is_same(@replayed(), (old self).replayed())
+  claim @history.moves.size == old @history.moves.size + 1
+  claim is_same(@history.moves[@history.moves.size - 1].from, (old self).played())
 
   @history.play(line, input, changes)
 }
