@@ -17,6 +17,10 @@ pub fn read_event(line: [u8], meaning: Meaning) -> Event? {
   if line.trim().is_empty() { return none }
 
   record = json.parse(line)
+
+  // Every such half is read as U+FFFD, so two different pieces could pass for the same one.
+  if json.has_lone_surrogate(line) { fail record.root().error("has half of a surrogate pair") }
+
   kind = record.at("type")
   match kind.text() {
     "start" => :start(read_label(record.at("level")), read_cells(record.at("cells"), meaning))

@@ -46,6 +46,7 @@ test "a line that doesn't fit the format is refused" {
       `{"type":"move","move":"up","cells":{"a":[["x"]]}}`,
       `{"type":"move","move":"up","cells":{"a":"x","a":null}}`,
       `{"type":"move","move":"up","cel`,
+      `{"type":"move","move":"up","cells":{"a":"\ud800"}}`,
       "[]",
     )
   ) fails json.Error { .. }
