@@ -1,6 +1,7 @@
 // The command: reads a recording line by line, and writes the replay as it goes.
 import cli
 import io
+import system
 import ./filter { Filter, Problem }
 import ./meaning { Meaning }
 import ./recording
@@ -42,7 +43,10 @@ fn trim(options: Options, print: fn([u8]) fails io.Error) {
   var filter = Filter(options.limits()), line = 0
   io.reader_or_stdin(options.file?.path()).each_line(bytes => {
     line += 1
-    event = recording.read_event(bytes, meant) catch e { fail BadLine { line, reason: e.text() } }
+    event = recording.read_event(bytes, meant) catch e {
+      fail BadLine { line, reason: system.unquoted_line(e.public_message()) }
+    }
+
     filter.follow(
       line,
       event else return,

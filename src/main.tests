@@ -84,6 +84,8 @@ test "a recording that can't be followed is refused, and its replay has no end l
       == refused("", "line 1: a level has to begin with a start line")
     expect run_command("", input: lines([start, `{"type":"move","move":"go"}`]))
       == refused(lines([start]), `line 2: "cells": is needed`)
+    expect run_command("", input: start.replace("0", "\{}"))
+      == refused("", `line 1: "cells.at": must be a piece: a string, a number, true or false`)
     expect run_command("-w 1", input: deep) == refused(
       lines([start]),
       "line 5: this undo goes back too far to follow, so use a larger --undo-depth",
