@@ -15,3 +15,15 @@ SPEC.md gives no log format, so README.md defines one. These depend on the game,
 5. Every move that the player made is in the replay or counted in one note.
 6. However long the recording is, only a bounded number of moves is held back.
 7. A recording that can't be followed is refused, and never gives a replay that looks complete.
+
+## Other rules
+- An undo with nothing to take back does nothing, and is counted in a note.
+- A single move that changes nothing meaningful is counted among a note's moves, but not as a round trip.
+- A note doesn't count the round trips inside moves that were undone or lost to a restart.
+- Cells that tie for a note's `around` go in order of name.
+- A kept move lists only the cells that it really changed.
+- A restart that stays in the replay comes before the note that covers it, and isn't counted in `after` or `kept`.
+- Numbers are compared as they're written, so `1` and `1.0` differ. Piece patterns only match strings.
+- Blank lines and `note` lines are skipped, so a replay can be read as a recording.
+- A damaged line stops the run, even if it's the last. What has been written by then stays, and the moves still held aren't written.
+- A line that repeats a name, or has half of a surrogate pair, counts as damaged.
