@@ -12,61 +12,107 @@ table Contents | logged: Str          | meant: Str {
   key          | `"key"`              | `"key"`
 }
 
-type Step = set_a(Contents) | set_b(Contents) | set_both(Contents, Contents) | undo | restart
+// Which cells the game lists on an undo or a restart.
+type Listed = no_cells | changed_cells | all_cells
+
+type Step =
+  | set_a(Contents)
+  | set_b(Contents)
+  | set_both(Contents, Contents)
+  | undo(Listed)
+  | restart(Listed)
+
+// One level's part of a recording.
+data Playtest { first_a: Contents = :nothing, steps: List<Step>, has_end_line: Bool = false }
+
 type SmallLimit = Int where 1 <= it <= 6
 data Position { a: Text = "null", b: Text = "null" }
 data Played { line: Int, from: Position, to: Position }
 
-const start_line = `{"type":"start","level":1,"cells":{}}`
+fn Step.is_move(self) -> Bool { self is not (:undo(_) | :restart(_)) }
+
+fn Playtest.start_line(self, a: Str) -> Text {
+  cells = if @first_a == :nothing { "" } else { "\"a\":{a}" }
+  "\{\"type\":\"start\",\"level\":1,\"cells\":\{{cells}}}"
+}
 
 fn move_line(line: Int, cells: Str) -> Text {
   "\{\"type\":\"move\",\"move\":{line},\"line\":{line},\"cells\":\{{cells}}}"
 }
 
-fn log_of(steps: [Step]) -> List<Text> {
-  var log: List<Text> = [start_line]
-  for step in steps {
-    line = log.size + 1
+fn changed_cells(from: Position, to: Position) -> Text {
+  var cells = List<Text>()
+  if from.a != to.a { cells.push("\"a\":{to.a}") }
+  if from.b != to.b { cells.push("\"b\":{to.b}") }
+  cells.join(",")
+}
+
+// An undo or a restart.
+fn back_line(kind: Str, listed: Listed, from: Position, to: Position) -> Text {
+  cells = match listed {
+    :no_cells => return "\{\"type\":\"{kind}\"}"
+    :changed_cells => changed_cells(from, to)
+    :all_cells => "\"clock\":0,\"b\":{to.b},\"a\":{to.a}".replace("crate", "crate#3")
+  }
+
+  "\{\"type\":\"{kind}\",\"cells\":\{{cells}}}"
+}
+
+fn log_of(playtest: Playtest, lines_before: Int = 0) -> List<Text> {
+  positions = positions_of(playtest)
+  var log: List<Text> = [playtest.start_line(playtest.first_a.logged)]
+  for index, step in playtest.steps {
+    line = lines_before + log.size + 1
     log.push(match step {
       :set_a(a) => move_line(line, "\"a\":{a.logged},\"clock\":{line}")
       :set_b(b) => move_line(line, "\"b\":{b.logged}")
       :set_both(a, b) => move_line(line, "\"a\":{a.logged},\"b\":{b.logged}")
-      :undo => `{"type":"undo"}`
-      :restart => `{"type":"restart"}`
+      :undo(listed) => back_line("undo", listed, positions[index], positions[index + 1])
+      :restart(listed) => back_line("restart", listed, positions[index], positions[index + 1])
     })
   }
 
+  if playtest.has_end_line { log.push(`{"type":"end"}`) }
   log
 }
 
-// The program's replay, or none if it refused an undo as too deep.
-fn trim(log: [Text], limits: Limits) -> List<Text>? {
+data Run { replay: List<Text>, problem: Problem? = none }
+
+fn run(log: [Text], limits: Limits) -> Run {
   meant = Meaning { ignored_cells: ["clock"], ignored_pieces: ["dust"] }
   var filter = Filter(limits), replay = List<Text>()
   for index, line in log {
     event = recording.read_event(line, meant) else continue
     filter.follow(index + 1, event, entry => replay.push(entry.json())) catch problem {
-      expect problem == :undo_too_deep
-      return none
+      return Run { replay, problem }
     }
   }
 
   filter.end_level(entry => replay.push(entry.json()))
-  replay
+  Run { replay }
+}
+
+// The program's replay, or none if it refused an undo as too deep.
+fn trim(log: [Text], limits: Limits) -> List<Text>? {
+  outcome = run(log, limits)
+  problem = outcome.problem else return outcome.replay
+  expect problem == :undo_too_deep
+  none
 }
 
 // Follows a playtest as the game does. Returns the position after each line, from line 1.
-fn positions_of(steps: [Step]) -> List<Position> {
-  var positions: List<Position> = [Position {}], earlier = List<Position>(), now = Position {}
-  for step in steps {
-    if step is not (:undo | :restart) { earlier.push(now) }
+fn positions_of(playtest: Playtest) -> List<Position> {
+  first = Position { a: playtest.first_a.meant }
+  var positions: List<Position> = [first], earlier = List<Position>(), now = first
+  for step in playtest.steps {
+    if step.is_move() { earlier.push(now) }
     match step {
       :set_a(a) => now.a = a.meant
       :set_b(b) => now.b = b.meant
       :set_both(a, b) => now = Position { a: a.meant, b: b.meant }
-      :undo => if earlier.pop() is some(before) { now = before }
-      :restart => {
-        now = Position {}
+      :undo(_) => if earlier.pop() is some(before) { now = before }
+      :restart(_) => {
+        now = first
         earlier.clear()
       }
     }
@@ -78,10 +124,11 @@ fn positions_of(steps: [Step]) -> List<Position> {
 }
 
 // Watches the replay as a player would, without asking how it was trimmed.
-fn check_no_harm(steps: [Step], limits: Limits) {
-  replay = trim(log_of(steps), limits) else return
-  positions = positions_of(steps)
-  var now = Position {}, visited: List<Position> = [Position {}], accounted = 0
+fn check_no_harm(playtest: Playtest, limits: Limits) {
+  replay = trim(log_of(playtest), limits) else return
+  steps = playtest.steps
+  positions = positions_of(playtest)
+  var now = positions[0], visited: List<Position> = [positions[0]], accounted = 0
   for text in replay {
     entry = json.parse(text)
     match entry.at("type").text() {
@@ -93,18 +140,20 @@ fn check_no_harm(steps: [Step], limits: Limits) {
         visited.push(now)
         accounted += 1
       }
-      "restart" => now = Position {}
+      "restart" => now = positions[0]
       "note" => accounted += entry.at("moves").int()
       else => {}
     }
   }
 
   expect now == positions[steps.size]
-  expect accounted == steps.count(step => step is not (:undo | :restart))
+  expect accounted == steps.count(step => step.is_move())
 }
 
-// What README.md says is kept, worked out on whole positions.
+// What README.md says is kept, worked out on whole positions. Its lines count from the level's
+// start line, until they're written.
 data Model {
+  lines_before: Int,
   history: List<Played> = [],
   window: List<Played> = [],
   kept: List<Played> = [],
@@ -121,16 +170,16 @@ fn Model.pass_on(edit self, window: Int) {
   @window.truncate(first)
 }
 
-fn model_of(steps: [Step], positions: [Position], limits: Limits) -> Model? {
-  var model = Model {}, standing = 0, kept_before_attempt = 0
+fn model_of(steps: [Step], positions: [Position], limits: Limits, lines_before: Int) -> Model? {
+  var model = Model { lines_before }, standing = 0, kept_before_attempt = 0
   for index, step in steps {
     line = index + 2
     match step {
-      :undo => if standing > 0 {
+      :undo(_) => if standing > 0 {
         _ = try model.history.pop()
         standing -= 1
       }
-      :restart => {
+      :restart(_) => {
         if model.kept.size > kept_before_attempt { model.late_restarts.push(line) }
         model = Model { ..model, history: [], window: [] }
         standing = 0
@@ -155,11 +204,14 @@ fn Model.gap(self, steps: [Step], positions: [Position], first: Int, last: Int) 
 
   var entries = List<Text>(), moves = 0, trips = 0, undos = 0, restarts = 0, a = 0, b = 0
   for line in first..=last {
-    if @late_restarts.has(line) { entries.push("\{\"type\":\"restart\",\"line\":{line}}") }
+    if @late_restarts.has(line) {
+      entries.push("\{\"type\":\"restart\",\"line\":{@lines_before + line}}")
+    }
+
     if @round_trip_ends.has(line) { trips += 1 }
     match steps[line - 2] {
-      :undo => undos += 1
-      :restart => {
+      :undo(_) => undos += 1
+      :restart(_) => {
         restarts += 1
         trips = 0
       }
@@ -178,69 +230,121 @@ fn Model.gap(self, steps: [Step], positions: [Position], first: Int, last: Int) 
   }
 
   after = @kept.count(move => move.line < first)
+  lines = "{@lines_before + first},{@lines_before + last}"
   entries.push(
-    "\{\"type\":\"note\",\"after\":{after},\"lines\":[{first},{last}],\"moves\":{moves},"
+    "\{\"type\":\"note\",\"after\":{after},\"lines\":[{lines}],\"moves\":{moves},"
       + "\"round_trips\":{trips},\"undos\":{undos},\"restarts\":{restarts},"
       + "\"around\":[{around.join(",")}]}"
   )
   entries
 }
 
-fn expected_replay(steps: [Step], limits: Limits) -> List<Text>? {
-  positions = positions_of(steps)
-  model = try model_of(steps, positions, limits)
-  var replay: List<Text> = [start_line], next_line = 2
+fn expected_replay(playtest: Playtest, limits: Limits, lines_before: Int = 0) -> List<Text>? {
+  steps = playtest.steps
+  positions = positions_of(playtest)
+  model = try model_of(steps, positions, limits, lines_before)
+  var replay: List<Text> = [playtest.start_line(playtest.first_a.meant)], next_line = 2
   for move in model.kept {
-    var cells = List<Text>()
-    if move.from.a != move.to.a { cells.push("\"a\":{move.to.a}") }
-    if move.from.b != move.to.b { cells.push("\"b\":{move.to.b}") }
     replay.append(model.gap(steps, positions, next_line, move.line - 1))
-    replay.push(move_line(move.line, cells.join(",")))
+    replay.push(move_line(lines_before + move.line, changed_cells(move.from, move.to)))
     next_line = move.line + 1
   }
 
   replay.append(model.gap(steps, positions, next_line, steps.size + 1))
-  played = steps.count(step => step is not (:undo | :restart))
+  played = steps.count(step => step.is_move())
   replay.push("\{\"type\":\"end\",\"played\":{played},\"kept\":{model.kept.size}}")
   replay
 }
 
-fn check(steps: [Step], limits: Limits) {
-  check_no_harm(steps, limits)
-  expect trim(log_of(steps), limits) == expected_replay(steps, limits)
+fn check(playtest: Playtest, limits: Limits) {
+  check_no_harm(playtest, limits)
+  expect trim(log_of(playtest), limits) == expected_replay(playtest, limits)
 }
 
-test "a playtest that fits in the window" (steps: List<Step>) {
-  check(steps, Limits { window: steps.size + 1, undo_depth: steps.size + 1 })
+fn limits_that_fit(playtest: Playtest) -> Limits {
+  Limits { window: playtest.steps.size + 1, undo_depth: playtest.steps.size + 1 }
+}
+
+test "a playtest that fits in the window" (playtest: Playtest) {
+  check(playtest, limits_that_fit(playtest))
 }
 
 test "a playtest that overflows the window" (
-  steps: List<Step>,
+  playtest: Playtest,
   window: SmallLimit,
   undo_depth: SmallLimit,
 ) {
-  check(steps, Limits { window, undo_depth })
+  check(playtest, Limits { window, undo_depth })
+}
+
+test "nothing carries over from one level to the next" (
+  playtests: [Playtest; 3],
+  window: SmallLimit,
+  undo_depth: SmallLimit,
+) {
+  limits = Limits { window, undo_depth }
+  var log = List<Text>(), expected: List<Text>? = List<Text>()
+  for playtest in playtests {
+    replay = expected_replay(playtest, limits, lines_before: log.size)
+    expected = if expected is some(earlier) and replay is some(more) {
+      earlier + more
+    } else {
+      none
+    }
+
+    log.append(log_of(playtest, lines_before: log.size))
+  }
+
+  expect trim(log, limits) == expected
+}
+
+test "an undo or a restart is refused just when its cells lead somewhere else" (
+  first_a: Contents,
+  steps: List<Step>,
+  is_undo: Bool,
+) {
+  playtest = Playtest { first_a, steps }
+  (kind, step, problem) = if is_undo {
+    ("undo", Step.undo(:no_cells), Problem.wrong_undo)
+  } else {
+    ("restart", Step.restart(:no_cells), Problem.wrong_restart)
+  }
+
+  positions = positions_of(Playtest { first_a, steps: steps + [step] })
+  for a in [Contents.nothing, :crate, :key] {
+    for b in [Contents.nothing, :crate, :key] {
+      for listed in [Listed.changed_cells, :all_cells] {
+        logged = Position { a: a.meant, b: b.meant }
+        last_line = back_line(kind, listed, positions[steps.size], logged)
+        outcome = run(log_of(playtest) + [last_line], limits_that_fit(playtest))
+        is_right = logged == positions[steps.size + 1]
+        expect outcome.problem == if is_right { none } else { problem }
+        expect outcome.replay.any(line => line.contains(`"end"`)) == is_right
+      }
+    }
+  }
 }
 
 // Generated lists restart too often for many moves to leave the window.
 test "long playtests with few restarts" {
   var rng = random.new(each(0..20))
-  steps = List.filled_by(150, _ => {
+  steps = List.filled_by(150, index => {
     contents = Contents.all[rng.below(Contents.all.size)]
+    listed = Listed.all[index % Listed.all.size]
     match rng.below(40) {
-      0 => Step.restart
-      1..=5 => Step.undo
+      0 => Step.restart(listed)
+      1..=5 => Step.undo(listed)
       6..=22 => Step.set_a(contents)
       else => Step.set_b(contents)
     }
   })
 
-  check(steps, Limits { window: each(1, 2, 4, 150), undo_depth: each(3, 8) })
+  check(Playtest { steps }, Limits { window: each(1, 2, 4, 150), undo_depth: each(3, 8) })
 }
 
 test "trimming a replay again cuts nothing" (steps: List<Step>) {
   limits = Limits { window: steps.size + 1, undo_depth: steps.size + 1 }
-  replay = trim(log_of(steps), limits) else panic("no undo is too deep")
+  replay = trim(log_of(Playtest { steps }), limits) else panic("no undo is too deep")
   again = trim(replay, limits) else panic("a replay has no undos")
   expect again.size == replay.count(line => not line.contains("note"))
   expect not again.any(line => line.contains("note"))
@@ -252,7 +356,7 @@ test "a damaged line is read or refused, and never crashes the program" (
   place: u16,
   byte: u8?,
 ) {
-  var log = copy log_of(steps).join("\n").bytes
+  var log = copy log_of(Playtest { steps }).join("\n").bytes
   index = Int(place) % log.size
   if byte is some(damage) { log[index] = damage } else { log.truncate(index) }
 
