@@ -11,7 +11,7 @@ SPEC.md gives no log format, so README.md defines one. These depend on the game,
 1. My replay ends in the position that the playtest ended in.
 2. Each move in my replay starts from the position that the player made it in.
 3. A stretch is cut as a round trip only if every meaningful cell is back as it was, switches and carried items included.
-4. No undone move is left in my replay, and no round trip that fits in the window.
+4. No undone move is left in my replay, and no move that began a round trip that fits in the window. A round trip fits unless one of its moves was made while `--window` of its earlier moves were still uncut. Undone moves don't count. So one of up to `--window` moves always fits.
 5. Every move that the player made is in the replay or counted in one note.
 6. However long the recording is, only a bounded number of moves is held back.
 7. A recording that can't be followed is refused, and never gives a replay that looks complete.

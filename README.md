@@ -62,7 +62,7 @@ It has the same format, without decoration or the numbers of interchangeable pie
 ## The window
 A move waits until it's too old to undo, then in the window, and then it's written. So memory depends on the two limits and the board, and not on the recording's length: two million moves took about 3 seconds and 25 MB. What's written can't be cut any more:
 
-- A return to a position from before the window is kept.
+- A return to a position from before the window is kept, though the round trips inside it are cut. With `-w 3`, a walk through 0, 1, 2, 3, 2, 1, 0 leaves 0, 1, 0, because its first move was written to make room for its fourth.
 - A restart that comes after some of its attempt has been written stays in the replay, with a warning.
 - An undo that goes deeper than `--undo-depth` stops the run.
 

@@ -123,12 +123,56 @@ fn positions_of(playtest: Playtest) -> List<Position> {
   positions
 }
 
+// The moves that were never undone, for each attempt at the level.
+fn attempts_of(steps: [Step], positions: [Position]) -> List<List<Played>> {
+  var attempts = List<List<Played>>(), attempt = List<Played>()
+  for index, step in steps {
+    match step {
+      :undo(_) => attempt.pop()
+      :restart(_) => attempts.push(replace(edit attempt, []))
+      else =>
+        attempt.push(Played { line: index + 2, from: positions[index], to: positions[index + 1] })
+    }
+  }
+
+  attempts + [attempt]
+}
+
+// Whether the first move begins a round trip that fits in the window, as rule 4 of NOTES.md has it.
+fn begins_round_trip(moves: [Played], window: Int) -> Bool {
+  var standing = List<Played>()
+  for move in moves {
+    if standing.size == window { return false }
+    standing.push(move)
+    if standing.find_where(earlier => earlier.from == move.to) is some(first) {
+      standing.truncate(first)
+    }
+
+    if standing.is_empty() { return true }
+  }
+
+  false
+}
+
+fn check_no_wandering(kept_lines: [Int], attempts: [List<Played>], window: Int) {
+  for line in kept_lines {
+    // This is empty if the move was undone.
+    onward = attempts.flat_map(attempt => {
+      copy attempt[(attempt.find_where(move => move.line == line) else attempt.size)..]
+    })
+
+    expect not onward.is_empty()
+    expect not begins_round_trip(onward, window)
+  }
+}
+
 // Watches the replay as a player would, without asking how it was trimmed.
 fn check_no_harm(playtest: Playtest, limits: Limits) {
   replay = trim(log_of(playtest), limits) else return
   steps = playtest.steps
   positions = positions_of(playtest)
   var now = positions[0], visited: List<Position> = [positions[0]], accounted = 0
+  var kept_lines = List<Int>()
   for text in replay {
     entry = json.parse(text)
     match entry.at("type").text() {
@@ -138,6 +182,7 @@ fn check_no_harm(playtest: Playtest, limits: Limits) {
         if entry.at("cells").get("b") is some(b) { now.b = b.json() }
         if limits.window >= steps.size { expect not visited.has(now) }
         visited.push(now)
+        kept_lines.push(entry.at("line").int())
         accounted += 1
       }
       "restart" => now = positions[0]
@@ -148,6 +193,7 @@ fn check_no_harm(playtest: Playtest, limits: Limits) {
 
   expect now == positions[steps.size]
   expect accounted == steps.count(step => step.is_move())
+  check_no_wandering(kept_lines, attempts_of(steps, positions), limits.window)
 }
 
 // What README.md says is kept, worked out on whole positions. Its lines count from the level's
@@ -340,6 +386,22 @@ test "long playtests with few restarts" {
   })
 
   check(Playtest { steps }, Limits { window: each(1, 2, 4, 150), undo_depth: each(3, 8) })
+}
+
+test "every walk of six moves among four positions" {
+  places = [
+    Step.set_both(:nothing, :nothing),
+    :set_both(:key, :nothing),
+    :set_both(:nothing, :key),
+    :set_both(:key, :key),
+  ]
+  limits = Limits { window: each(1..=4), undo_depth: 1 }
+
+  // It makes no difference which of the other positions the first move goes to.
+  for walk in 0..places.size.pow(5) {
+    rest = List.filled_by(5, index => places[walk / places.size.pow(index) % places.size])
+    check(Playtest { steps: [places[1]] + rest }, limits)
+  }
 }
 
 test "trimming a replay again cuts nothing" (steps: List<Step>) {

@@ -36,6 +36,13 @@ test "a round trip is cut if it's no longer than the window" {
   expect trim("1 2 3 1 4", window: 2) == "1 2 3 1 4"
 }
 
+test "a longer round trip is cut unless its uncut moves fill the window before it ends" {
+  expect trim("1 2 1 2 1 2 1 0", window: 3) == ""
+  expect trim("1 2 3 4 undo undo 0", window: 3) == ""
+  expect trim("1 2 3 2 1 0", window: 4) == ""
+  expect trim("1 2 3 2 1 0", window: 3) == "1 0"
+}
+
 test "an undo reaches as deep as the limit, and is refused past it" {
   expect trim("1 2 3 undo undo", undo_depth: 2) == "1"
   expect trim("1 2 undo undo undo", undo_depth: 2) == ""
