@@ -57,10 +57,12 @@ It has the same format, without decoration or the numbers of interchangeable pie
 {"type":"note","after":4,"lines":[13,14],"moves":1,"round_trips":0,"undos":1,"restarts":0,"around":["2,1","2,2"]}
 ```
 
-`after` counts the kept moves before it, `lines` gives its first and last lines in the recording, and `around` names up to three cells that the cut `moves` changed most.
+`after` counts the kept moves before it, `lines` gives its first and last lines in the recording, and `around` names up to three cells that the cut `moves` changed most. That's exact if they changed at most 1,000 different cells. Past that it's an estimate, which forgets the quietest.
 
 ## The window
-A move waits until it's too old to undo, then in the window, and then it's written. So memory depends on the two limits and the board, and not on the recording's length: two million moves took about 3 seconds and 25 MB. What's written can't be cut any more:
+A move waits until it's too old to undo, then in the window, and then it's written. So memory has a ceiling that depends on the two limits, the board and the longest line, and not on the recording's length. Two million moves took about 3 seconds and 25 MB. Each move that waits also holds the counts for the note before it, of at most 1,000 cells.
+
+What's written can't be cut any more:
 
 - A return to a position from before the window is kept, though the round trips inside it are cut. With `-w 3`, a walk through 0, 1, 2, 3, 2, 1, 0 leaves 0, 1, 0, because its first move was written to make room for its fourth.
 - A restart that comes after some of its attempt has been written stays in the replay, with a warning.

@@ -1,6 +1,7 @@
 // A summary of everything that was cut between two moves that stand. Neighboring detours merge, so
 // a player who circles one spot for an hour leaves one note, which doesn't grow with the hour.
 import ./board { Changes }
+import ./tally { Tally }
 
 const busiest_cell_count = 3
 
@@ -12,12 +13,11 @@ pub data Detour {
   round_trips: Int = 0,
   undos: Int = 0,
   restarts: Int = 0,
-  times_changed: Map<Text, Int> = Map(),  // For each cell, how many of the moves changed it.
+  times_changed: Tally = Tally(),  // For each cell, how many of the moves changed it.
 }
 
 pub fn Detour.of_move(line: Int, changes: Changes) -> Detour {
-  times_changed = Map.of_pairs(changes.map((cell, _) => (copy cell, 1)))
-  Detour { lines: only(line), moves: 1, times_changed }
+  Detour { lines: only(line), moves: 1, times_changed: Tally.of(changes) }
 }
 
 pub fn Detour.of_undo(line: Int) -> Detour { Detour { lines: only(line), undos: 1 } }
@@ -36,21 +36,11 @@ pub fn Detour.merge(edit self, take other: Detour) {
   @round_trips += other.round_trips
   @undos += other.undos
   @restarts += other.restarts
-
-  // Going through the smaller map keeps a long detour cheap to pass from move to move.
-  if other.times_changed.size > @times_changed.size {
-    swap(edit @times_changed, edit other.times_changed)
-  }
-
-  for cell, times in other.times_changed { @times_changed.get_or_insert(cell, 0) += times }
+  @times_changed.merge(take other.times_changed)
 }
 
-// Where the player was wandering: the cells that changed most often, with ties in order of name.
-pub fn Detour.busiest_cells(self) -> List<Text> {
-  var cells = @times_changed.map((cell, times) => (-times, copy cell))
-  cells.sort()
-  cells.first_items(busiest_cell_count).map(((_, cell)) => copy cell)
-}
+// Where the player was wandering.
+pub fn Detour.busiest_cells(self) -> List<Text> { @times_changed.busiest(busiest_cell_count) }
 
 test "merged detours cover both, in either order" {
   var detour = Detour.of_undo(9)
