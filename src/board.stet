@@ -9,6 +9,7 @@ pub type Changes = Map<Text, Text>
 
 // Empty cells aren't stored, so a board doesn't grow as a piece travels over it.
 pub type Board { cells: Map<Text, Text> = Map() }
+  claim every _, contents in @cells { contents != empty }
 
 pub spec fn is_same(a: Board, b: Board) -> Bool {
   every cell: Text { a.at(cell) == b.at(cell) }
@@ -29,6 +30,12 @@ pub fn Board.new(cells: Changes) -> Board {
 
 pub fn Board.at(self, cell: Str) -> Str { @cells.get(cell) else empty }
 
+pub fn Board.matches(self, other: Board) -> Bool {
+  claim result == is_same(self, other)
+
+  @cells == other.cells
+}
+
 pub fn Board.apply(edit self, changes: Changes) {
   claim leads_to(old self, changes, self)
 
@@ -42,6 +49,8 @@ pub fn Board.real_changes(self, take changes: Changes) -> Changes {
   claim every cell: Text {
     (result.get(cell) else @at(cell)) == ((old changes).get(cell) else @at(cell))
   }
+
+  claim every cell, contents in result { contents != @at(cell) }
 
   changes.retain((cell, contents) => contents != @at(cell))
   changes

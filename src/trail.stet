@@ -16,6 +16,7 @@ pub type Move {
 }
   claim leads_to(@from, @changes, @to)
   claim leads_to(@to, @reverse_changes, @from)
+  claim every cell, contents in @reverse_changes { contents != @to.at(cell) }
 
 pub type Trail {
   pub readonly start: ProofOnly<Board>,

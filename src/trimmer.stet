@@ -38,6 +38,11 @@ pub spec fn Trimmer.played(self) -> Board { @history.end }
 // Where someone is who has followed the replay as far as it's been given out.
 pub spec fn Trimmer.replayed(self) -> Board { @window.trail.start }
 
+// Where the player would be after an undo.
+pub spec fn Trimmer.after_undo(self) -> Board {
+  if @history.moves.last() is some(move) { move.from } else { @played() }
+}
+
 pub fn Trimmer.new(take start: Board, limits: Limits) -> Trimmer {
   claim is_same(result.played(), old start) and is_same(result.replayed(), old start)
   claim is_same(result.start, old start) and result.limits == limits
@@ -57,10 +62,7 @@ pub fn Trimmer.play(edit self, line: Int, take input: Text, take changes: Change
 // Takes back the latest move that still stands. At the start of a level, it does nothing.
 pub fn Trimmer.undo(edit self, line: Int) {
   claim fails == (old @history.moves.size == 0 and old @has_left_history)
-  claim is_same(
-    @played(),
-    if (old @history.moves).last() is some(move) { move.from } else { (old self).played() },
-  )
+  claim is_same(@played(), (old self).after_undo())
   claim is_same(@replayed(), (old self).replayed())
 
   if @history.moves.size > 0 {
@@ -74,6 +76,8 @@ pub fn Trimmer.undo(edit self, line: Int) {
 
 // Whether `logged` is what an undo would do to the board now.
 pub fn Trimmer.is_undo(self, logged: Changes) -> Bool {
+  claim result == leads_to(@played(), logged, @after_undo())
+
   changes = @history.end.real_changes(logged)
   if @history.moves.last() is some(move) {
     changes == move.reverse_changes
@@ -84,9 +88,11 @@ pub fn Trimmer.is_undo(self, logged: Changes) -> Bool {
 
 // Whether `logged` is what a restart would do to the board now.
 pub fn Trimmer.is_restart(self, logged: Changes) -> Bool {
+  claim result == leads_to(@played(), logged, @start)
+
   var position = copy @history.end
   position.apply(logged)
-  position == @start
+  position.matches(@start)
 }
 
 // Drops every move that's held. Returns true if others have already been given out, in which case
