@@ -1,5 +1,6 @@
 // A position: what each cell holds. A cell is anything with a name, so a switch or the player's
 // hands are cells too. Contents are compared exactly, and nothing here knows what they mean.
+import xxh
 
 // What a cell holds if nothing is in it. Contents are JSON, ready to be written.
 pub const empty = "null"
@@ -8,8 +9,12 @@ pub const empty = "null"
 pub type Changes = Map<Text, Text>
 
 // Empty cells aren't stored, so a board doesn't grow as a piece travels over it.
-pub type Board { cells: Map<Text, Text> = Map() }
+pub type Board {
+  cells: Map<Text, Text> = Map(),
+  pub readonly fingerprint: u64 = 0,  // Different positions seldom share one.
+}
   claim every _, contents in @cells { contents != empty }
+  claim @fingerprint == @cells.entry_list().sum(entry => hash(entry.key, entry.value)) % (1 << 64)
 
 pub spec fn is_same(a: Board, b: Board) -> Bool {
   every cell: Text { a.at(cell) == b.at(cell) }
@@ -19,6 +24,15 @@ pub spec fn is_same(a: Board, b: Board) -> Bool {
 pub spec fn leads_to(from: Board, changes: Changes, to: Board) -> Bool {
   every cell: Text { to.at(cell) == (changes.get(cell) else from.at(cell)) }
 }
+
+pub proof fn same_fingerprint(a: Board, b: Board) {
+  require is_same(a, b)
+  claim a.fingerprint == b.fingerprint
+
+  permutation_of_equal_maps(a.cells, b.cells)
+}
+
+fn hash(cell: Str, contents: Str) -> u64 { xxh.xxh64(contents, seed: xxh.xxh64(cell)) }
 
 pub fn Board.new(cells: Changes) -> Board {
   claim every cell: Text { result.at(cell) == (cells.get(cell) else empty) }
@@ -39,9 +53,17 @@ pub fn Board.matches(self, other: Board) -> Bool {
 pub fn Board.apply(edit self, changes: Changes) {
   claim leads_to(old self, changes, self)
 
-  for cell, contents in changes {
-    if contents == empty { @cells.swap_remove(cell) } else { @cells[cell] = contents }
+  for cell, contents in changes { @set(cell, contents) }
+}
+
+fn Board.set(edit self, cell: Str, contents: Str) {
+  claim every other: Text {
+    @at(other) == if other == cell { contents } else { (old self).at(other) }
   }
+
+  previous = if contents == empty { @cells.swap_remove(cell) } else { @cells.put(cell, contents) }
+  if previous is some(removed) { @fingerprint = @fingerprint -% hash(cell, removed) }
+  if contents != empty { @fingerprint = @fingerprint +% hash(cell, contents) }
 }
 
 // Drops each change that leaves its cell as it is.

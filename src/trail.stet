@@ -13,10 +13,17 @@ pub type Move {
   // The positions that the player was in just before and after making it.
   pub readonly from: ProofOnly<Board>,
   pub readonly to: ProofOnly<Board>,
+  pub readonly from_fingerprint: u64,
 }
+  claim @from_fingerprint == @from.fingerprint
   claim leads_to(@from, @changes, @to)
   claim leads_to(@to, @reverse_changes, @from)
   claim every cell, contents in @reverse_changes { contents != @to.at(cell) }
+
+// A move stays the same as more is cut before it.
+pub spec fn is_same_move(a: Move, b: Move) -> Bool {
+  a.line == b.line and a.input == b.input and identical(a.from, b.from) and identical(a.to, b.to)
+}
 
 pub type Trail {
   pub readonly start: ProofOnly<Board>,
@@ -42,6 +49,7 @@ pub fn Trail.play(edit self, line: Int, take input: Text, take logged: Changes) 
   claim is_same(@moves[@moves.size - 1].from, old @end)
 
   spec from = @end
+  from_fingerprint = @end.fingerprint
   changes = @end.real_changes(logged)
   reverse_changes = @end.reverse_of(changes)
   @end.apply(changes)
@@ -53,6 +61,7 @@ pub fn Trail.play(edit self, line: Int, take input: Text, take logged: Changes) 
     detour: replace(edit @detour, Detour {}),
     from: proof_only(from),
     to: proof_only(@end),
+    from_fingerprint,
   })
 }
 
@@ -60,7 +69,8 @@ pub fn Trail.play(edit self, line: Int, take input: Text, take logged: Changes) 
 pub fn Trail.push(edit self, take move: Move) {
   proved require is_same(move.from, @end)
   claim is_same(@start, old @start) and is_same(@end, old move.to)
-  claim @moves.size == old @moves.size + 1
+  claim @moves.size == old @moves.size + 1 and is_same_move(@moves[@moves.size - 1], old move)
+  claim identical(@moves.items(), (old @moves).items() + [@moves[@moves.size - 1]])
 
   @end.apply(move.changes)
   move.detour.merge(replace(edit @detour, Detour {}))
@@ -73,6 +83,7 @@ pub fn Trail.take_back(edit self) {
   claim is_same(@start, old @start) and is_same(@end, old @moves[@moves.size - 1].from)
   claim @moves.size == old @moves.size - 1
   claim every i in 0..@moves.size { identical(@moves[i], (old @moves)[i]) }
+  claim identical((old @moves).items(), @moves.items() + [old @moves[@moves.size - 1]])
 
   move = @moves.pop_back() else panic("the trail isn't empty")
   @end.apply(move.reverse_changes)
@@ -97,7 +108,8 @@ pub fn Trail.release(edit self) -> Move {
   require @moves.size > 0
   claim is_same(result.from, old @start) and is_same(result.to, @start)
   claim is_same(@end, old @end)
-  claim @moves.size == old @moves.size - 1
+  claim @moves.size == old @moves.size - 1 and identical(result, old @moves[0])
+  claim every i in 0..@moves.size { identical(@moves[i], (old @moves)[i + 1]) }
 
   move = @moves.pop_front() else panic("the trail isn't empty")
   @start = move.to

@@ -3,18 +3,46 @@
 //
 // A fingerprint says when it's worth looking for that position. Only comparing the cells decides
 // a cut, so two positions with one fingerprint can never cause a wrong one.
-import xxh
-import ./board { Board, Changes, is_same }
+import ./board { Board, Changes, is_same, same_fingerprint }
 import ./detour { Detour }
 import ./trail { Move, Trail }
 
 pub type Window {
   pub readonly trail: Trail,
 
-  // These are all relative to the position that the window began in.
-  start_fingerprint: u64 = 0,
-  end_fingerprint: u64 = 0,
-  visited: Set<u64> = Set(),  // One for each position that a move in the trail starts from.
+  // How many of the moves start from each fingerprint. With a mere set, cutting one of two
+  // positions that share a fingerprint would hide the other.
+  visited: Map<u64, Int> = Map(),
+}
+  // No round trip is left in the window.
+  claim starts_differ(@trail.moves) and none_starts_from(@trail.moves, @trail.end)
+  claim counts_visits(@visited, @trail)
+
+pub spec fn starts_differ(moves: Deque<Move>) -> Bool {
+  opaque
+  every later in 0..moves.size {
+    every i in 0..later { not is_same(moves[i].from, moves[later].from) }
+  }
+}
+
+pub spec fn none_starts_from(moves: Deque<Move>, position: Board) -> Bool {
+  every i in 0..moves.size { not is_same(moves[i].from, position) }
+}
+
+proof fn cut_leaves_no_round_trip(uncut: Deque<Move>, left: Deque<Move>, end: Board) {
+  require starts_differ(uncut), left.size < uncut.size, is_same(end, uncut[left.size].from)
+  require every i in 0..left.size { identical(left[i], uncut[i]) }
+  claim starts_differ(left) and none_starts_from(left, end)
+
+  prove every i in 0..left.size { not is_same(uncut[i].from, uncut[left.size].from) }
+}
+
+spec fn counts_visits(visited: Map<u64, Int>, trail: Trail) -> Bool {
+  every key: u64 {
+    visited.get(key) != 0
+      and (visited.get(key) else 0)
+        == trail.moves.items().count(move => move.from_fingerprint == key)
+  }
 }
 
 pub fn Window.new(start: Board) -> Window {
@@ -33,24 +61,33 @@ pub fn Window.add(edit self, take move: Move) {
   // Whatever is cut, every cell is as the player had it after this move.
   claim is_same(@trail.end, old move.to)
 
-  @visited.add(@end_fingerprint)
-  @end_fingerprint ^= fingerprint_change(move)
+  @visited.get_or_insert(move.from_fingerprint, 0) += 1
   @trail.push(move)
-  if not @visited.has(@end_fingerprint) { return }
-
-  first = find_round_trip(@trail) else return
+  prove starts_differ(@trail.moves)
+  first = find_round_trip(@trail, @visited) else return
 
   // One move that changes nothing is cut too, but nobody would call it a round trip.
   if @trail.moves.size - first > 1 { @trail.note(Detour { round_trips: 1 }) }
 
-  spec reached = @trail.end
-  while @trail.moves.size > first {
-    invariant is_same(
-      if @trail.moves.size > first { @trail.moves[first].from } else { @trail.end },
-      reached,
-    )
+  spec uncut = @trail.moves
+  cut(edit @trail, edit @visited, first)
+  proof cut_leaves_no_round_trip(uncut, @trail.moves, @trail.end)
+}
 
-    @take_back()
+// Takes back the move at `first`, and all that follow it.
+fn cut(edit trail: Trail, edit visited: Map<u64, Int>, first: Size) {
+  proved require first < trail.moves.size and counts_visits(visited, trail)
+  claim is_same(trail.start, old trail.start) and is_same(trail.end, old trail.moves[first].from)
+  claim trail.moves.size == first and counts_visits(visited, trail)
+  claim every i in 0..first { identical(trail.moves[i], (old trail.moves)[i]) }
+
+  while trail.moves.size > first {
+    invariant first <= trail.moves.size <= old trail.moves.size and counts_visits(visited, trail)
+    invariant every i in 0..trail.moves.size { identical(trail.moves[i], (old trail.moves)[i]) }
+    invariant trail.moves.size > first or is_same(trail.end, old trail.moves[first].from)
+
+    forget(edit visited, trail.moves[trail.moves.size - 1].from_fingerprint)
+    trail.take_back()
   }
 }
 
@@ -60,24 +97,33 @@ pub fn Window.release(edit self) -> Move {
   claim is_same(@trail.end, old @trail.end)
   claim @trail.moves.size == old @trail.moves.size - 1
 
-  @visited.swap_remove(@start_fingerprint)
-  @start_fingerprint ^= fingerprint_change(@trail.moves[0])
+  forget(edit @visited, @trail.moves[0].from_fingerprint)
   @trail.release()
 }
 
 pub fn Window.abandon(take self) -> Detour { @trail.abandon() }
 
-fn Window.take_back(edit self) {
-  @end_fingerprint ^= fingerprint_change(@trail.moves[@trail.moves.size - 1])
-  @visited.swap_remove(@end_fingerprint)
-  @trail.take_back()
+fn forget(edit visited: Map<u64, Int>, fingerprint: u64) {
+  count = visited.swap_remove(fingerprint) else panic("each move in the window is counted")
+  if count > 1 { visited[fingerprint] = count - 1 }
 }
 
 // Returns the index of the latest move that starts from the position that the trail ends in.
-fn find_round_trip(trail: Trail) -> Size? {
+fn find_round_trip(trail: Trail, visited: Map<u64, Int>) -> Size? {
+  proved require counts_visits(visited, trail)
   claim if result is some(first) {
     first < trail.moves.size and is_same(trail.moves[first].from, trail.end)
   }
+
+  claim if result is none { none_starts_from(trail.moves, trail.end) }
+
+  prove every move in trail.moves {
+    if is_same(move.from, trail.end) { move.from_fingerprint == trail.end.fingerprint }
+  } by {
+    same_fingerprint(move.from, trail.end)
+  }
+
+  if not visited.has(trail.end.fingerprint) { return none }
 
   // The cells in which the position that's been walked back to differs from the end.
   var differing = Set<Text>()
@@ -87,8 +133,14 @@ fn find_round_trip(trail: Trail) -> Size? {
         == (index < trail.moves.size and trail.moves[index].from.at(cell) != trail.end.at(cell))
     }
 
+    invariant every later in index..trail.moves.size {
+      not is_same(trail.moves[later].from, trail.end)
+    }
+
     compare(edit differing, trail.moves[index].reverse_changes, trail.end)
     if differing.is_empty() { return index }
+    spec witness = differing.keys()[0]
+    prove trail.moves[index].from.at(witness) != trail.end.at(witness)
   }
 
   none
@@ -108,14 +160,4 @@ fn compare(edit differing: Set<Text>, changes: Changes, goal: Board) {
   for cell, contents in changes {
     if contents == goal.at(cell) { differing.swap_remove(cell) } else { differing.add(cell) }
   }
-}
-
-// A position's fingerprint is the exclusive or of a hash for each cell, so making a move and taking
-// it back both flip the same bits.
-fn fingerprint_change(move: Move) -> u64 { hash(move.changes) ^ hash(move.reverse_changes) }
-
-fn hash(changes: Changes) -> u64 {
-  var bits: u64 = 0
-  for cell, contents in changes { bits ^= xxh.xxh64(contents, seed: xxh.xxh64(cell)) }
-  bits
 }

@@ -47,9 +47,17 @@ test "the window reaches back to the end of the last move that left it, and no f
   expect held(window) == "" and window.visited.is_empty()
 }
 
+// A search found these cells, whose hashes add up to 0.
+const set_twin = "a=8287 b=71214 c=67207 d=52796 e=73318 f=62632 g=3182 h=27752"
+const clear_twin = "a=null b=null c=null d=null e=null f=null g=null h=null"
+
 test "a matching fingerprint isn't enough for a cut" {
   var window = Window(Board(Map()))
-  window.visited.add(hash(Map.of_pairs([("at", "1")])) ^ hash(Map.of_pairs([("at", "null")])))
-  play(edit window, ["at=1"])
-  expect held(window) == "at=1"
+  play(edit window, [set_twin])
+  expect window.trail.end.fingerprint == Board(Map()).fingerprint
+  expect held(window) == set_twin
+}
+
+test "cutting a position doesn't hide another that has its fingerprint" {
+  expect trim(["at=1", "at=null {set_twin}", "at=1 {clear_twin}", "at=null"]) == ""
 }
