@@ -7,14 +7,20 @@ const busiest_cell_count = 3
 
 pub data Lines { first: Int, last: Int }
 
-pub data Detour {
-  lines: Lines? = none,  // The part of the recording that it covers, or none if nothing was cut.
-  moves: Int = 0,
-  round_trips: Int = 0,
-  undos: Int = 0,
-  restarts: Int = 0,
+pub type Detour {
+  pub readonly lines: Lines? = none,  // The part of the recording that it covers.
+  pub readonly moves: Int = 0,
+  pub round_trips: Int = 0,
+  pub readonly undos: Int = 0,
+  pub readonly restarts: Int = 0,
   times_changed: Tally = Tally(),  // For each cell, how many of the moves changed it.
 }
+  // A detour without lines gets no note, so it mustn't hold a move.
+  claim if @lines is none { @moves == 0 }
+
+pub fn Detour.new() -> Detour { Detour {} }
+
+pub fn Detour.of_round_trip() -> Detour { Detour { round_trips: 1 } }
 
 pub fn Detour.of_move(line: Int, changes: Changes) -> Detour {
   Detour { lines: only(line), moves: 1, times_changed: Tally.of(changes) }
@@ -27,6 +33,8 @@ pub fn Detour.of_restart(line: Int) -> Detour { Detour { lines: only(line), rest
 fn only(line: Int) -> Lines { Lines { first: line, last: line } }
 
 pub fn Detour.merge(edit self, take other: Detour) {
+  claim @moves == old @moves + old other.moves
+
   if other.lines is some(more) {
     known = @lines else more
     @lines = Lines { first: min(known.first, more.first), last: max(known.last, more.last) }

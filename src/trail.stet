@@ -8,7 +8,7 @@ pub type Move {
   pub readonly input: Text,  // What the player did, as JSON.
   pub readonly changes: Changes,
   pub readonly reverse_changes: Changes,
-  pub readonly detour: Detour = Detour {},  // What was cut just before it.
+  pub readonly detour: Detour = Detour(),  // What was cut just before it.
 
   // The positions that the player was in just before and after making it.
   pub readonly from: ProofOnly<Board>,
@@ -25,19 +25,29 @@ pub spec fn is_same_move(a: Move, b: Move) -> Bool {
   a.line == b.line and a.input == b.input and identical(a.from, b.from) and identical(a.to, b.to)
 }
 
+// The move itself, and those that were cut just before it.
+pub spec fn Move.accounted(self) -> Int { 1 + @detour.moves }
+
 pub type Trail {
   pub readonly start: ProofOnly<Board>,
   pub readonly moves: Deque<Move>,
   pub readonly end: Board,
-  detour: Detour = Detour {},  // What has been cut since the last move.
+  detour: Detour = Detour(),  // What has been cut since the last move.
 }
   claim if @moves.size == 0 { is_same(@start, @end) }
   claim if @moves.size > 0 { is_same(@start, @moves[0].from) }
   claim every i in 1..@moves.size { is_same(@moves[i - 1].to, @moves[i].from) }
   claim if @moves.size > 0 { is_same(@moves[@moves.size - 1].to, @end) }
 
+// How many moves are on the trail or in one of its detours.
+pub spec fn Trail.accounted(self) -> Int {
+  opaque
+  @moves.items().sum(move => move.accounted()) + @detour.moves
+}
+
 pub fn Trail.new(start: Board) -> Trail {
   claim is_same(result.start, start) and is_same(result.end, start) and result.moves.size == 0
+  claim result.accounted() == 0
 
   Trail { start: proof_only(start), moves: Deque(), end: copy start }
 }
@@ -47,6 +57,7 @@ pub fn Trail.play(edit self, line: Int, take input: Text, take logged: Changes) 
   claim is_same(@start, old @start) and leads_to(old @end, old logged, @end)
   claim @moves.size == old @moves.size + 1
   claim is_same(@moves[@moves.size - 1].from, old @end)
+  claim @accounted() == (old self).accounted() + 1
 
   spec from = @end
   from_fingerprint = @end.fingerprint
@@ -58,7 +69,7 @@ pub fn Trail.play(edit self, line: Int, take input: Text, take logged: Changes) 
     input,
     changes,
     reverse_changes,
-    detour: replace(edit @detour, Detour {}),
+    detour: replace(edit @detour, Detour()),
     from: proof_only(from),
     to: proof_only(@end),
     from_fingerprint,
@@ -71,9 +82,10 @@ pub fn Trail.push(edit self, take move: Move) {
   claim is_same(@start, old @start) and is_same(@end, old move.to)
   claim @moves.size == old @moves.size + 1 and is_same_move(@moves[@moves.size - 1], old move)
   claim identical(@moves.items(), (old @moves).items() + [@moves[@moves.size - 1]])
+  claim @accounted() == (old self).accounted() + (old move).accounted()
 
   @end.apply(move.changes)
-  move.detour.merge(replace(edit @detour, Detour {}))
+  move.detour.merge(replace(edit @detour, Detour()))
   @moves.push_back(move)
 }
 
@@ -84,6 +96,7 @@ pub fn Trail.take_back(edit self) {
   claim @moves.size == old @moves.size - 1
   claim every i in 0..@moves.size { identical(@moves[i], (old @moves)[i]) }
   claim identical((old @moves).items(), @moves.items() + [old @moves[@moves.size - 1]])
+  claim @accounted() == (old self).accounted()
 
   move = @moves.pop_back() else panic("the trail isn't empty")
   @end.apply(move.reverse_changes)
@@ -93,12 +106,15 @@ pub fn Trail.take_back(edit self) {
 
 pub fn Trail.note(edit self, take detour: Detour) {
   claim identical(self, Trail { ..old self, detour: @detour })
+  claim @accounted() == (old self).accounted() + old detour.moves
 
   @detour.merge(detour)
 }
 
 // Gives up all the moves that are left, and returns them as part of the trail's last detour.
 pub fn Trail.abandon(take self) -> Detour {
+  claim result.moves == (old self).accounted()
+
   while @moves.size > 0 { @take_back() }
   @detour
 }
@@ -110,6 +126,7 @@ pub fn Trail.release(edit self) -> Move {
   claim is_same(@end, old @end)
   claim @moves.size == old @moves.size - 1 and identical(result, old @moves[0])
   claim every i in 0..@moves.size { identical(@moves[i], (old @moves)[i + 1]) }
+  claim @accounted() + result.accounted() == (old self).accounted()
 
   move = @moves.pop_front() else panic("the trail isn't empty")
   @start = move.to

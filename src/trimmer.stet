@@ -43,9 +43,13 @@ pub spec fn Trimmer.after_undo(self) -> Board {
   if @history.moves.last() is some(move) { move.from } else { @played() }
 }
 
+// How many moves are held, or have been cut and are waiting for their note.
+pub spec fn Trimmer.accounted(self) -> Int { @window.trail.accounted() + @history.accounted() }
+
 pub fn Trimmer.new(take start: Board, limits: Limits) -> Trimmer {
   claim is_same(result.played(), old start) and is_same(result.replayed(), old start)
   claim is_same(result.start, old start) and result.limits == limits
+  claim result.accounted() == 0
 
   Trimmer { limits, history: Trail(start), window: Window(start), start }
 }
@@ -55,6 +59,7 @@ pub fn Trimmer.play(edit self, line: Int, take input: Text, take changes: Change
   claim is_same(@replayed(), (old self).replayed())
   claim @history.moves.size == old @history.moves.size + 1
   claim is_same(@history.moves[@history.moves.size - 1].from, (old self).played())
+  claim @accounted() == (old self).accounted() + 1
 
   @history.play(line, input, changes)
 }
@@ -64,6 +69,7 @@ pub fn Trimmer.undo(edit self, line: Int) {
   claim fails == (old @history.moves.size == 0 and old @has_left_history)
   claim is_same(@played(), (old self).after_undo())
   claim is_same(@replayed(), (old self).replayed())
+  claim @accounted() == (old self).accounted()
 
   if @history.moves.size > 0 {
     @history.take_back()
@@ -101,6 +107,7 @@ pub fn Trimmer.restart(edit self, line: Int) -> Bool {
   claim is_same(@played(), old @start) and is_same(@replayed(), old @start)
   claim result or is_same(@replayed(), (old self).replayed())
   claim result == old @has_left_window
+  claim @accounted() == (old self).accounted()
 
   must_replay_restart = @has_left_window
   fresh = Trimmer(copy @start, @limits)
@@ -131,6 +138,10 @@ pub fn Trimmer.next_move(edit self, is_level_over: Bool) -> Move? {
   claim if result is none and is_level_over { is_same(@replayed(), @played()) }
   claim if result is none { @history.moves.size <= @limits.undo_depth }
 
+  // No move is lost or counted twice.
+  spec given_out = if result is some(move) { move.accounted() } else { 0 }
+  claim @accounted() + given_out == (old self).accounted()
+
   undoable = if is_level_over { 0 } else { @limits.undo_depth }
   while @history.moves.size > undoable {
     if @window.trail.moves.size == @limits.window { return @release() }
@@ -143,6 +154,8 @@ pub fn Trimmer.next_move(edit self, is_level_over: Bool) -> Move? {
 
 // Returns all that came after the last move that was given out, as one detour.
 pub fn Trimmer.abandon(take self) -> Detour {
+  claim result.moves == (old self).accounted()
+
   Trimmer { history, window, .. } = take self
   var detour = window.abandon()
   detour.merge(history.abandon())

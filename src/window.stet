@@ -47,7 +47,7 @@ spec fn counts_visits(visited: Map<u64, Int>, trail: Trail) -> Bool {
 
 pub fn Window.new(start: Board) -> Window {
   claim is_same(result.trail.start, start) and is_same(result.trail.end, start)
-  claim result.trail.moves.size == 0
+  claim result.trail.moves.size == 0 and result.trail.accounted() == 0
 
   Window { trail: Trail(start) }
 }
@@ -57,6 +57,7 @@ pub fn Window.add(edit self, take move: Move) {
   proved require is_same(move.from, @trail.end)
   claim is_same(@trail.start, old @trail.start)
   claim @trail.moves.size <= old @trail.moves.size + 1
+  claim @trail.accounted() == (old @trail).accounted() + (old move).accounted()
 
   // Whatever is cut, every cell is as the player had it after this move.
   claim is_same(@trail.end, old move.to)
@@ -67,7 +68,7 @@ pub fn Window.add(edit self, take move: Move) {
   first = find_round_trip(@trail, @visited) else return
 
   // One move that changes nothing is cut too, but nobody would call it a round trip.
-  if @trail.moves.size - first > 1 { @trail.note(Detour { round_trips: 1 }) }
+  if @trail.moves.size - first > 1 { @trail.note(Detour.of_round_trip()) }
 
   spec uncut = @trail.moves
   cut(edit @trail, edit @visited, first)
@@ -80,6 +81,7 @@ fn cut(edit trail: Trail, edit visited: Map<u64, Int>, first: Size) {
   claim is_same(trail.start, old trail.start) and is_same(trail.end, old trail.moves[first].from)
   claim trail.moves.size == first and counts_visits(visited, trail)
   claim every i in 0..first { identical(trail.moves[i], (old trail.moves)[i]) }
+  claim trail.accounted() == (old trail).accounted()
 
   while trail.moves.size > first {
     invariant first <= trail.moves.size <= old trail.moves.size and counts_visits(visited, trail)
@@ -96,12 +98,17 @@ pub fn Window.release(edit self) -> Move {
   claim is_same(result.from, old @trail.start) and is_same(result.to, @trail.start)
   claim is_same(@trail.end, old @trail.end)
   claim @trail.moves.size == old @trail.moves.size - 1
+  claim @trail.accounted() + result.accounted() == (old @trail).accounted()
 
   forget(edit @visited, @trail.moves[0].from_fingerprint)
   @trail.release()
 }
 
-pub fn Window.abandon(take self) -> Detour { @trail.abandon() }
+pub fn Window.abandon(take self) -> Detour {
+  claim result.moves == (old @trail).accounted()
+
+  @trail.abandon()
+}
 
 fn forget(edit visited: Map<u64, Int>, fingerprint: u64) {
   count = visited.swap_remove(fingerprint) else panic("each move in the window is counted")
