@@ -1,5 +1,5 @@
 // Turns the events of a recording into the entries of a replay, a level at a time.
-import ./board { Board, Changes }
+import ./board { Changes }
 import ./detour { Detour }
 import ./recording { Event }
 import ./replay { Entry, Note }
@@ -25,7 +25,7 @@ pub fn Filter.follow<E>(edit self, line: Int, take event: Event, write: fn(Entry
   match take event {
     :start(name, cells) => {
       @end_level(write)
-      @level = Level { trimmer: Trimmer(Board(cells), @limits) }
+      @level = Level { trimmer: Trimmer(cells, @limits) }
       write(:start(name, cells))
     }
     :move(input, cells) => @current().play(line, input, cells, write)

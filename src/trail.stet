@@ -2,6 +2,7 @@
 // at its end is stored. The others exist for the proofs, and cost nothing when the program runs.
 import ./board { Board, Changes, is_same, leads_to }
 import ./detour { Detour }
+import ./game { Made }
 
 pub type Move {
   pub readonly line: Int,    // Where it is in the recording.
@@ -23,6 +24,10 @@ pub type Move {
 // A move stays the same as more is cut before it.
 pub spec fn is_same_move(a: Move, b: Move) -> Bool {
   a.line == b.line and a.input == b.input and identical(a.from, b.from) and identical(a.to, b.to)
+}
+
+pub spec fn Move.stands_for(self, made: Made) -> Bool {
+  @line == made.line and @input == made.input and made.from.is_on(@from) and made.to.is_on(@to)
 }
 
 // The move itself, and those that were cut just before it.
@@ -57,6 +62,8 @@ pub fn Trail.play(edit self, line: Int, take input: Text, take logged: Changes) 
   claim is_same(@start, old @start) and leads_to(old @end, old logged, @end)
   claim @moves.size == old @moves.size + 1
   claim is_same(@moves[@moves.size - 1].from, old @end)
+  claim @moves[@moves.size - 1].line == line and @moves[@moves.size - 1].input == old input
+  claim every i in 0..old @moves.size { identical(@moves[i], (old @moves)[i]) }
   claim @accounted() == (old self).accounted() + 1
 
   spec from = @end

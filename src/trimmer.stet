@@ -5,6 +5,7 @@
 // that no kept move leads to.
 import ./board { Board, Changes, is_same, leads_to }
 import ./detour { Detour }
+import ./game { Game, Made, Selection, new_game }
 import ./trail { Move, Trail }
 import ./window { Window }
 
@@ -26,11 +27,39 @@ pub type Trimmer {
   // Whether any move has left each stage since the start or the latest restart.
   pub readonly has_left_history: Bool = false,
   pub readonly has_left_window: Bool = false,
+
+  // All that the player has done, and which of those moves have been given out or are in the
+  // window.
+  pub readonly game: ProofOnly<Game>,
+  pub readonly uncut: ProofOnly<Selection> = proof_only(Selection {}),
 }
+  claim @game.start.is_on(@start) and @game.now.is_on(@history.end)
+  claim @history.moves.size <= @game.attempt_size
+  claim @has_left_history == (@history.moves.size < @game.attempt_size)
+  claim are_latest(@history.moves, @game.moves)
+  claim @uncut.is_ordered_below(@game.moves.size - @history.moves.size)
+  claim are_latest_selected(@window.trail.moves, @game.moves, @uncut.indexes)
   claim is_same(@window.trail.end, @history.start)
   claim @has_left_window or is_same(@window.trail.start, @start)
   claim @window.trail.moves.size <= @limits.window
   claim every method { is_same(@start, old @start) and @limits == old @limits }
+
+spec fn are_latest(held: Deque<Move>, made: [Made]) -> Bool {
+  held.size <= made.size
+    and every i in 0..held.size { held[i].stands_for(made[made.size - held.size + i]) }
+}
+
+spec fn are_latest_selected(held: Deque<Move>, made: [Made], indexes: [Int]) -> Bool {
+  held.size <= indexes.size and every i in 0..held.size {
+    index = indexes[indexes.size - held.size + i]
+    0 <= index < made.size and held[i].stands_for(made[index])
+  }
+}
+
+// The indexes of the game's moves that have been given out.
+pub spec fn Trimmer.given(self) -> [Int] {
+  @uncut.indexes[..@uncut.indexes.size - @window.trail.moves.size]
+}
 
 // Where the player is now.
 pub spec fn Trimmer.played(self) -> Board { @history.end }
@@ -46,12 +75,19 @@ pub spec fn Trimmer.after_undo(self) -> Board {
 // How many moves are held, or have been cut and are waiting for their note.
 pub spec fn Trimmer.accounted(self) -> Int { @window.trail.accounted() + @history.accounted() }
 
-pub fn Trimmer.new(take start: Board, limits: Limits) -> Trimmer {
-  claim is_same(result.played(), old start) and is_same(result.replayed(), old start)
-  claim is_same(result.start, old start) and result.limits == limits
-  claim result.accounted() == 0
+pub fn Trimmer.new(cells: Changes, limits: Limits) -> Trimmer {
+  claim identical(result.game, new_game(cells)) and result.limits == limits
+  claim is_same(result.played(), result.start) and is_same(result.replayed(), result.start)
+  claim result.accounted() == 0 and result.given().size == 0 and not result.has_left_window
 
-  Trimmer { limits, history: Trail(start), window: Window(start), start }
+  start = Board(cells)
+  Trimmer {
+    limits,
+    history: Trail(start),
+    window: Window(start),
+    start,
+    game: proof_only(new_game(cells)),
+  }
 }
 
 pub fn Trimmer.play(edit self, line: Int, take input: Text, take changes: Changes) {
@@ -60,7 +96,10 @@ pub fn Trimmer.play(edit self, line: Int, take input: Text, take changes: Change
   claim @history.moves.size == old @history.moves.size + 1
   claim is_same(@history.moves[@history.moves.size - 1].from, (old self).played())
   claim @accounted() == (old self).accounted() + 1
+  claim identical(@game, (old @game).after_move(line, old input, old changes))
+  claim @given() == (old self).given() and @has_left_window == old @has_left_window
 
+  @game = proof_only(@game.after_move(line, input, changes))
   @history.play(line, input, changes)
 }
 
@@ -70,6 +109,9 @@ pub fn Trimmer.undo(edit self, line: Int) {
   claim is_same(@played(), (old self).after_undo())
   claim is_same(@replayed(), (old self).replayed())
   claim @accounted() == (old self).accounted()
+  claim identical(@game, if succeeds { (old @game).after_undo() } else { old @game })
+  claim @history.moves.size == max(old @history.moves.size - 1, 0)
+  claim @given() == (old self).given() and @has_left_window == old @has_left_window
 
   if @history.moves.size > 0 {
     @history.take_back()
@@ -77,6 +119,7 @@ pub fn Trimmer.undo(edit self, line: Int) {
     fail UndoTooDeep {}
   }
 
+  @game = proof_only(@game.after_undo())
   @history.note(Detour.of_undo(line))
 }
 
@@ -108,9 +151,20 @@ pub fn Trimmer.restart(edit self, line: Int) -> Bool {
   claim result or is_same(@replayed(), (old self).replayed())
   claim result == old @has_left_window
   claim @accounted() == (old self).accounted()
+  claim identical(@game, (old @game).after_restart())
+  claim @given() == (old self).given() and not @has_left_window
+  claim @history.moves.size == 0 and @window.trail.moves.size == 0
 
   must_replay_restart = @has_left_window
-  fresh = Trimmer(copy @start, @limits)
+  fresh = Trimmer {
+    limits: @limits,
+    start: copy @start,
+    history: Trail(@start),
+    window: Window(@start),
+    game: proof_only(@game.after_restart()),
+    uncut: proof_only(Selection { indexes: @given() }),
+  }
+
   var detour = replace(edit self, fresh).abandon()
 
   // Only the part of the attempt that reached the window was searched, so that count would mislead.
@@ -142,11 +196,30 @@ pub fn Trimmer.next_move(edit self, is_level_over: Bool) -> Move? {
   spec given_out = if result is some(move) { move.accounted() } else { 0 }
   claim @accounted() + given_out == (old self).accounted()
 
+  // It's one of the player's own moves that wasn't undone, and comes after all that were given out.
+  claim identical(@game, old @game)
+  claim if result is some(move) {
+    @given().size == (old self).given().size + 1
+      and (old self).given().is_prefix_of(@given())
+      and move.stands_for(@game.moves[@given()[@given().size - 1]])
+  } else {
+    @given() == (old self).given()
+  }
+
+  claim @has_left_window == (old @has_left_window or result is not none)
+
+  // No move leaves either stage before it has to.
+  claim is_level_over or @history.moves.size >= min(old @history.moves.size, @limits.undo_depth)
+  claim @history.moves.size <= old @history.moves.size
+  claim if result is not none and not is_level_over { @history.moves.size > @limits.undo_depth }
+  claim if result is not none and @history.moves.size > 0 {
+    @window.trail.moves.size == @limits.window - 1
+  }
+
   undoable = if is_level_over { 0 } else { @limits.undo_depth }
   while @history.moves.size > undoable {
     if @window.trail.moves.size == @limits.window { return @release() }
-    @window.add(@history.release())
-    @has_left_history = true
+    @pass_on()
   }
 
   if is_level_over and @window.trail.moves.size > 0 { @release() } else { none }
@@ -160,6 +233,21 @@ pub fn Trimmer.abandon(take self) -> Detour {
   var detour = window.abandon()
   detour.merge(history.abandon())
   detour
+}
+
+// Moves the oldest move in the history to the window.
+fn Trimmer.pass_on(edit self) {
+  proved require @history.moves.size > 0 and @window.trail.moves.size < @limits.window
+  claim is_same(@played(), (old self).played()) and is_same(@replayed(), (old self).replayed())
+  claim @history.moves.size == old @history.moves.size - 1
+  claim @accounted() == (old self).accounted() and identical(@game, old @game)
+  claim @given() == (old self).given() and @has_left_window == old @has_left_window
+
+  spec given_count = @given().size
+  spec indexes = @uncut.indexes + [@game.moves.size - @history.moves.size]
+  @window.add(@history.release())
+  @has_left_history = true
+  @uncut = proof_only(Selection { indexes: indexes[..given_count + @window.trail.moves.size] })
 }
 
 fn Trimmer.release(edit self) -> Move {

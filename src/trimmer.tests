@@ -1,6 +1,6 @@
 // Trims a walk that starts at 0. A word is the place that the player steps to, "undo" or "restart".
 fn trim(walk: Str, window: MoveLimit = 100, undo_depth: MoveLimit = 100) -> Text {
-  var trimmer = Trimmer(Board(Map.of_pairs([("at", "0")])), Limits { window, undo_depth })
+  var trimmer = Trimmer(Map.of_pairs([("at", "0")]), Limits { window, undo_depth })
   var replay = List<Text>()
   for word in walk.words() {
     match word {

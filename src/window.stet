@@ -5,7 +5,7 @@
 // a cut, so two positions with one fingerprint can never cause a wrong one.
 import ./board { Board, Changes, is_same, same_fingerprint }
 import ./detour { Detour }
-import ./trail { Move, Trail }
+import ./trail { Move, Trail, is_same_move }
 
 pub type Window {
   pub readonly trail: Trail,
@@ -62,6 +62,11 @@ pub fn Window.add(edit self, take move: Move) {
   // Whatever is cut, every cell is as the player had it after this move.
   claim is_same(@trail.end, old move.to)
 
+  // Only the latest moves are cut, and only if the first of them began where this one ends.
+  spec uncut = (old @trail.moves).items() + [old move]
+  claim every i in 0..@trail.moves.size { is_same_move(@trail.moves[i], uncut[i]) }
+  claim if uncut.get(@trail.moves.size) is some(first_cut) { is_same(first_cut.from, old move.to) }
+
   @visited.get_or_insert(move.from_fingerprint, 0) += 1
   @trail.push(move)
   prove starts_differ(@trail.moves)
@@ -70,9 +75,9 @@ pub fn Window.add(edit self, take move: Move) {
   // One move that changes nothing is cut too, but nobody would call it a round trip.
   if @trail.moves.size - first > 1 { @trail.note(Detour.of_round_trip()) }
 
-  spec uncut = @trail.moves
+  spec before = @trail.moves
   cut(edit @trail, edit @visited, first)
-  proof cut_leaves_no_round_trip(uncut, @trail.moves, @trail.end)
+  proof cut_leaves_no_round_trip(before, @trail.moves, @trail.end)
 }
 
 // Takes back the move at `first`, and all that follow it.
