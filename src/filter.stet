@@ -18,44 +18,41 @@ pub type Filter { limits: Limits, level: Level? = none }
 
 pub fn Filter.new(limits: Limits) -> Filter { Filter { limits } }
 
-// Follows one event, and writes the entries that no longer have to wait.
-pub fn Filter.follow<E>(edit self, line: Int, take event: Event, write: fn(Entry) fails E) {
+// Follows one event, and returns the entries that no longer have to wait.
+pub fn Filter.follow(edit self, line: Int, take event: Event) -> List<Entry> {
   if @level is none and event is not :start(_, _) { fail Problem.no_level }
 
   match take event {
-    :start(name, cells) => {
-      @end_level(write)
-      @level = Level { trimmer: Trimmer(cells, @limits) }
-      write(:start(name, cells))
+    :start(name, cells) => @start_level(name, cells)
+    :move(input, cells) => @current().play(line, input, cells)
+    :undo(cells) => {
+      @current().undo(line, cells)
+      []
     }
-    :move(input, cells) => @current().play(line, input, cells, write)
-    :undo(cells) => @current().undo(line, cells)
-    :restart(cells) => @current().restart(line, cells, write)
-    :end => @end_level(write)
+    :restart(cells) => @current().restart(line, cells)
+    :end => @end_level()
   }
 }
 
-// Writes the rest of the current level, if there is one.
-pub fn Filter.end_level<E>(edit self, write: fn(Entry) fails E) {
-  var level = @level.take() else return
-  level.write_moves(is_level_over: true, write)
-  Level { trimmer, played, kept } = take level
-  write_note(kept, trimmer.abandon(), write)
-  write(:end(played, kept))
+fn Filter.start_level(edit self, take name: Text, take cells: Changes) -> List<Entry> {
+  var entries = @end_level()
+  @level = Level { trimmer: Trimmer(cells, @limits) }
+  entries.push(:start(name, cells))
+  entries
+}
+
+// Returns the rest of the current level, if there is one.
+pub fn Filter.end_level(edit self) -> List<Entry> {
+  level = @level.take() else return []
+  level.finish()
 }
 
 fn Filter.current(self) -> edit Level { @level else panic("a level has begun") }
 
-fn Level.play<E>(
-  edit self,
-  line: Int,
-  take input: Text,
-  take cells: Changes,
-  write: fn(Entry) fails E,
-) {
+fn Level.play(edit self, line: Int, take input: Text, take cells: Changes) -> List<Entry> {
   @played += 1
   @trimmer.play(line, input, cells)
-  @write_moves(is_level_over: false, write)
+  @due_entries(is_level_over: false)
 }
 
 // A game that logs an undo's cells shows what it means by one. If that differs, every position from
@@ -66,22 +63,33 @@ fn Level.undo(edit self, line: Int, cells: Changes?) {
   if not is_as_logged { fail Problem.wrong_undo }
 }
 
-fn Level.restart<E>(edit self, line: Int, cells: Changes?, write: fn(Entry) fails E) {
+fn Level.restart(edit self, line: Int, cells: Changes?) -> List<Entry> {
   if cells is some(logged) and not @trimmer.is_restart(logged) { fail Problem.wrong_restart }
-  if @trimmer.restart(line) { write(:restart(line)) }
+  if @trimmer.restart(line) { [:restart(line)] } else { [] }
 }
 
-fn Level.write_moves<E>(edit self, is_level_over: Bool, write: fn(Entry) fails E) {
+fn Level.finish(take self) -> List<Entry> {
+  var entries = @due_entries(is_level_over: true)
+  Level { trimmer, played, kept } = take self
+  add_note(edit entries, kept, trimmer.abandon())
+  entries.push(:end(played, kept))
+  entries
+}
+
+fn Level.due_entries(edit self, is_level_over: Bool) -> List<Entry> {
+  var entries = List<Entry>()
   while @trimmer.next_move(is_level_over) is some(move) {
-    write_note(@kept, move.detour, write)
+    add_note(edit entries, @kept, move.detour)
+    entries.push(:move(move.line, move.input, move.changes))
     @kept += 1
-    write(:move(move.line, move.input, move.changes))
   }
+
+  entries
 }
 
-fn write_note<E>(after: Int, detour: Detour, write: fn(Entry) fails E) {
+fn add_note(edit entries: List<Entry>, after: Int, detour: Detour) {
   lines = detour.lines else return
-  write(:note(Note {
+  entries.push(:note(Note {
     after,
     lines: [lines.first, lines.last],
     moves: detour.moves,

@@ -83,12 +83,11 @@ fn run(log: [Text], limits: Limits) -> Run {
   var filter = Filter(limits), replay = List<Text>()
   for index, line in log {
     event = recording.read_event(line, meant) else continue
-    filter.follow(index + 1, event, entry => replay.push(entry.json())) catch problem {
-      return Run { replay, problem }
-    }
+    entries = filter.follow(index + 1, event) catch problem { return Run { replay, problem } }
+    replay.append(entries.map(entry => entry.json()))
   }
 
-  filter.end_level(entry => replay.push(entry.json()))
+  replay.append(filter.end_level().map(entry => entry.json()))
   Run { replay }
 }
 
@@ -425,10 +424,9 @@ test "a damaged line is read or refused, and never crashes the program" (
   var filter = Filter(Limits { window: 2, undo_depth: 2 })
   for line in log.split('\n') {
     event = (recording.read_event(line, Meaning {}) catch _ { return }) else continue
-    filter.follow(0, event, entry => {
+    entries = filter.follow(0, event) catch _ { return }
+    for entry in entries {
       expect json.find_error(entry.json(), from_request: false) is none
-    }) catch _ {
-      return
     }
   }
 }

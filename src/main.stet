@@ -2,7 +2,7 @@
 import cli
 import io
 import system
-import ./filter { Filter, Problem }
+import ./filter { Filter }
 import ./meaning { Meaning }
 import ./recording
 import ./replay { Entry }
@@ -47,16 +47,18 @@ fn trim(options: Options, print: fn([u8]) fails io.Error) {
       fail BadLine { line, reason: system.unquoted_line(e.public_message()) }
     }
 
-    filter.follow(
-      line,
-      event else return,
-      entry => write(entry, options, print),
-    ) catch Problem(problem) {
+    entries = filter.follow(line, event else return) catch problem {
       fail BadLine { line, reason: problem.message }
     }
+
+    write_all(entries, options, print)
   })
 
-  filter.end_level(entry => write(entry, options, print))
+  write_all(filter.end_level(), options, print)
+}
+
+fn write_all(entries: [Entry], options: Options, print: fn([u8]) fails io.Error) {
+  for entry in entries { write(entry, options, print) }
 }
 
 fn write(entry: Entry, options: Options, print: fn([u8]) fails io.Error) {
