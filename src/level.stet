@@ -1,18 +1,62 @@
 // Turns what the trimmer gives out into the entries of one level's replay.
 import ./board { Changes }
 import ./detour { Detour }
+import ./game { Game, Position, Selection, new_game }
 import ./problem { Problem }
 import ./replay { Entry, Note }
 import ./trimmer { Limits, Trimmer, UndoTooDeep }
+import ./viewer { are_among, are_at, is_replay_of, is_unfinished, looks_same, noted_moves, watch }
 
-pub type Level { trimmer: Trimmer, played: Int = 0, kept: Int = 0 }
+pub type Level {
+  pub readonly trimmer: Trimmer,
+  played: Int = 0,
+  kept: Int = 0,
+  pub readonly entries: ProofOnly<List<Entry>>,  // All that it has returned so far.
+}
+  claim is_unfinished(@entries)
+  claim watch(@entries).start.is_on(@trimmer.start)
+  claim watch(@entries).now.is_on(@trimmer.replayed())
+  claim are_at(watch(@entries).moves, @trimmer.game.moves, @trimmer.given())
+  claim @trimmer.has_left_window == (watch(@entries).attempt_size > 0)
+  claim @played == @trimmer.game.move_count and @kept == watch(@entries).moves.size
+  claim @kept + noted_moves(@entries) + @trimmer.accounted() == @played
+  claim every method { @trimmer.limits == old @trimmer.limits }
+
+pub spec fn Level.game(self) -> Game { @trimmer.game }
+
+// Whether just those moves have left the history that have ever been too deep to undo.
+pub spec fn Level.is_caught_up(self) -> Bool {
+  held = @trimmer.history.moves.size
+  depth = @trimmer.limits.undo_depth
+  held <= depth and @game().attempt_size - held == max(@game().greatest_size - depth, 0)
+}
+
+// Whether an undo would take back a move that once had `undo_depth` others on top of it.
+pub spec fn Level.is_undo_too_deep(self) -> Bool {
+  0 < @game().attempt_size <= @game().greatest_size - @trimmer.limits.undo_depth
+}
+
+// Whether the cells of an undo or a restart, if it has any, take the player to the right position.
+pub spec fn Level.agrees(self, cells: Changes?, next: Game) -> Bool {
+  if cells is some(logged) { looks_same(:changed(@game().now, logged), next.now) } else { true }
+}
 
 // Returns the level and its first entry.
 pub fn Level.start(take name: Text, take cells: Changes, limits: Limits) -> (Level, Entry) {
-  (Level { trimmer: Trimmer(cells, limits) }, :start(name, cells))
+  claim identical(result.1, :start(old name, old cells)) and identical(result.0.entries, [result.1])
+  claim identical(result.0.game(), new_game(old cells))
+  claim result.0.is_caught_up() and result.0.trimmer.limits == limits
+
+  trimmer = Trimmer(cells, limits)
+  start = Entry.start(name, cells)
+  (Level { trimmer, entries: proof_only([start]) }, start)
 }
 
 pub fn Level.play(edit self, line: Int, take input: Text, take cells: Changes) -> List<Entry> {
+  proved require @is_caught_up()
+  claim identical(@game(), (old self).game().after_move(line, old input, old cells))
+  claim identical(@entries, old @entries + result) and @is_caught_up()
+
   @played += 1
   @trimmer.play(line, input, cells)
   @due_entries(is_level_over: false)
@@ -21,38 +65,107 @@ pub fn Level.play(edit self, line: Int, take input: Text, take cells: Changes) -
 // A game that logs an undo's cells shows what it means by one. If that differs, every position from
 // here on would be wrong.
 pub fn Level.undo(edit self, line: Int, cells: Changes?) {
+  proved require @is_caught_up()
+  spec next = (old self).game().after_undo()
+  claim if (old self).is_undo_too_deep() {
+    fails :undo_too_deep
+  } else if not (old self).agrees(cells, next) {
+    fails :wrong_undo
+  } else {
+    succeeds and identical(@game(), next)
+  }
+
+  claim identical(@entries, old @entries) and @is_caught_up()
+
   is_as_logged = cells.map(logged => @trimmer.is_undo(logged)) else true
   @trimmer.undo(line) catch UndoTooDeep(_) { fail Problem.undo_too_deep }
   if not is_as_logged { fail Problem.wrong_undo }
 }
 
 pub fn Level.restart(edit self, line: Int, cells: Changes?) -> List<Entry> {
+  proved require @is_caught_up()
+  spec next = (old self).game().after_restart()
+  claim if (old self).agrees(cells, next) {
+    succeeds and identical(@game(), next) and identical(@entries, old @entries + result)
+  } else {
+    fails :wrong_restart
+  }
+
+  claim @is_caught_up()
+
+  // The replay restarts just when it has shown a move of this attempt.
+  claim if succeeds {
+    if watch(old @entries).attempt_size > 0 {
+      result == [Entry.restart(line)]
+    } else {
+      result.is_empty()
+    }
+  }
+
   if cells is some(logged) and not @trimmer.is_restart(logged) { fail Problem.wrong_restart }
-  if @trimmer.restart(line) { [:restart(line)] } else { [] }
+  entries: List<Entry> = if @trimmer.restart(line) { [:restart(line)] } else { [] }
+  @entries = proof_only(@entries + entries)
+  entries
 }
 
 pub fn Level.finish(take self) -> List<Entry> {
+  claim is_replay_of(old @entries + result, (old self).game())
+
   var entries = @due_entries(is_level_over: true)
-  Level { trimmer, played, kept } = take self
-  add_note(edit entries, kept, trimmer.abandon())
+  Level { trimmer, played, kept, .. } = take self
+  if note_of(trimmer.abandon(), after: kept) is some(note) { entries.push(note) }
   entries.push(:end(played, kept))
   entries
 }
 
 fn Level.due_entries(edit self, is_level_over: Bool) -> List<Entry> {
-  var entries = List<Entry>()
-  while @trimmer.next_move(is_level_over) is some(move) {
-    add_note(edit entries, @kept, move.detour)
-    entries.push(:move(move.line, move.input, move.changes))
-    @kept += 1
+  claim identical(@entries, old @entries + result) and identical(@game(), (old self).game())
+  claim if is_level_over {
+    looks_same(watch(@entries).now, @game().now)
+  } else {
+    @trimmer.history.moves.size == min(old @trimmer.history.moves.size, @trimmer.limits.undo_depth)
   }
 
+  var entries = List<Entry>()
+  while @add_next_move(edit entries, is_level_over) {}
   entries
 }
 
-fn add_note(edit entries: List<Entry>, after: Int, detour: Detour) {
-  lines = detour.lines else return
-  entries.push(:note(Note {
+// Adds the next move that's due, after any note that it has. Returns false if none is due.
+fn Level.add_next_move(edit self, edit entries: List<Entry>, is_level_over: Bool) -> Bool {
+  claim entries.size >= old entries.size and identical(entries[..old entries.size], old entries)
+  claim identical(@entries, old @entries + entries[old entries.size..])
+  claim identical(@game(), (old self).game())
+  spec undoable = min(old @trimmer.history.moves.size, old @trimmer.limits.undo_depth)
+  claim is_level_over or undoable <= @trimmer.history.moves.size <= old @trimmer.history.moves.size
+  claim result
+    or if is_level_over {
+      looks_same(watch(@entries).now, @game().now)
+    } else {
+      @trimmer.history.moves.size == undoable
+    }
+
+  move = @trimmer.next_move(is_level_over) else return false
+  if note_of(move.detour, after: @kept) is some(note) { add(note, edit entries, edit @entries) }
+  add(:move(move.line, move.input, move.changes), edit entries, edit @entries)
+  @kept += 1
+  true
+}
+
+fn add(take entry: Entry, edit entries: List<Entry>, edit all: ProofOnly<List<Entry>>) {
+  all = proof_only(all + [entry])
+  entries.push(entry)
+}
+
+fn note_of(detour: Detour, after: Int) -> Entry? {
+  claim if result is some(entry) {
+    entry is :note(note) and note.moves == detour.moves
+  } else {
+    detour.moves == 0
+  }
+
+  lines = try detour.lines
+  :note(Note {
     after,
     lines: [lines.first, lines.last],
     moves: detour.moves,
@@ -60,5 +173,5 @@ fn add_note(edit entries: List<Entry>, after: Int, detour: Detour) {
     undos: detour.undos,
     restarts: detour.restarts,
     around: detour.busiest_cells(),
-  }))
+  })
 }
