@@ -38,7 +38,37 @@ fn Options.meaning(self) -> Meaning {
 
 data BadLine { line: Int, reason: LogLine }
 
+spec fn is_all_followed() -> Bool {
+  recording.read_event never failed and Filter.follow never failed
+}
+
 fn trim(options: Options, print: fn([u8]) fails io.Error) {
+  // Each event that's read is followed, and all that the filter returns is written, once.
+  claim if succeeds {
+    after recording.read_event(_, _) returned some(event) { Filter.follow(event: event) returned _ }
+  }
+
+  claim before Filter.follow(_, line_number, event) {
+    line_number == recording.read_event.calls.size
+      and last recording.read_event returned some(latest)
+      and identical(latest, event)
+  }
+
+  claim if succeeds {
+    after Filter.follow(_, _, _) returned entries { write_all(entries) returned _ }
+  }
+
+  claim if succeeds { write_all.calls.size == Filter.follow.calls.size + 1 }
+  claim if succeeds {
+    last Filter.end_level returned entries and last write_all(entries) returned _
+  }
+
+  claim never uses write except [write_all]
+
+  // A line that can't be followed fails the run, and nothing is written after it.
+  claim if succeeds { is_all_followed() }
+  claim before write(_, _, _) { is_all_followed() }
+
   meant = options.meaning()
   var filter = Filter(options.limits()), line = 0
   io.reader_or_stdin(options.file?.path()).each_line(bytes => {
@@ -58,6 +88,9 @@ fn trim(options: Options, print: fn([u8]) fails io.Error) {
 }
 
 fn write_all(entries: [Entry], options: Options, print: fn([u8]) fails io.Error) {
+  claim before write(entry, _, _) { identical(entries.get(write.calls.size), some(entry)) }
+  claim if succeeds { write.calls.size == entries.size and write never failed }
+
   for entry in entries { write(entry, options, print) }
 }
 
@@ -72,6 +105,8 @@ fn write(entry: Entry, options: Options, print: fn([u8]) fails io.Error) {
 }
 
 fn main() -> u8 {
+  claim if result == 0 { trim never failed }
+
   options = cli.read<Options>("trim-wandering") catch e { return cli.report(e) }
   io.with_stdout(print => trim(options, print)) catch e {
     return match e {
