@@ -94,6 +94,16 @@ test "a recording that can't be followed is refused, and its replay has no end l
   })
 }
 
+test "a last line that's cut short leaves what was written, and the held moves unwritten"
+    with scenarios {
+  input = lines([start, step(1), step(2), step(3)]) + `{"type":"mo`
+  with_tool(() => {
+    run = run_command("-w 1", input: input)
+    expect run.exit_code == 1 and run.stdout == lines([start, kept(1, line: 2)])
+    expect run.stderr.starts_with("trim-wandering: line 5: ")
+  })
+}
+
 fn with_cells(event: Str, cells: Str) -> Text { event.replace("}", ",\"cells\":{cells}}") }
 
 test "the cells of an undo or a restart have to agree with the board" with scenarios {
@@ -145,6 +155,22 @@ test "the README's example keeps the walk to the switch" with scenarios {
   with_tool(() => {
     expect run_command("--text --ignore-cell steps", input: cellar.utf8_lossy())
       == CommandResult { stdout: replay }
+  })
+}
+
+test "text shows a late restart, and a note of one line" with scenarios {
+  replay = """
+    Level hall
+        ~ line 2: cut 0 moves (1 undo)
+      go
+      (restart)
+        ~ lines 4-6: cut 2 moves (1 restart) around at
+    Kept 1 of 3 moves.
+
+    """
+  input = lines([start, undo, step(1), step(2), step(3), restart])
+  with_tool(() => {
+    expect run_command("--text -w 1", input: input).stdout == replay
   })
 }
 
