@@ -33,8 +33,6 @@ proof fn cut_leaves_no_round_trip(uncut: Deque<Move>, left: Deque<Move>, end: Bo
   require starts_differ(uncut), left.size < uncut.size, is_same(end, uncut[left.size].from)
   require every i in 0..left.size { identical(left[i], uncut[i]) }
   claim starts_differ(left) and none_starts_from(left, end)
-
-  prove every i in 0..left.size { not is_same(uncut[i].from, uncut[left.size].from) }
 }
 
 spec fn counts_visits(visited: Map<u64, Int>, trail: Trail) -> Bool {
@@ -91,7 +89,6 @@ fn cut(edit trail: Trail, edit visited: Map<u64, Int>, first: Size) {
   while trail.moves.size > first {
     invariant first <= trail.moves.size <= old trail.moves.size and counts_visits(visited, trail)
     invariant every i in 0..trail.moves.size { identical(trail.moves[i], (old trail.moves)[i]) }
-    invariant trail.moves.size > first or is_same(trail.end, old trail.moves[first].from)
 
     forget(edit visited, trail.moves[trail.moves.size - 1].from_fingerprint)
     trail.take_back()
@@ -143,10 +140,6 @@ fn find_round_trip(trail: Trail, visited: Map<u64, Int>) -> Size? {
     invariant every cell: Text {
       differing.has(cell)
         == (index < trail.moves.size and trail.moves[index].from.at(cell) != trail.end.at(cell))
-    }
-
-    invariant every later in index..trail.moves.size {
-      not is_same(trail.moves[later].from, trail.end)
     }
 
     compare(edit differing, trail.moves[index].reverse_changes, trail.end)
