@@ -6,14 +6,15 @@ SPEC.md gives no log format, so README.md defines one. These depend on the game,
 - **Can a restart be undone?** Taken as no: a restart empties the undo history. A game that allows it should log the restart as an ordinary move, which is then cut as a round trip.
 - **Does an undo take back a move that changed nothing,** such as a bump into a wall? Taken as yes. A game whose undo skips those shouldn't log them.
 - **What if a player goes back further than the window reaches?** A move that has been written can't be unwritten. So such a restart stays in the replay, with a warning. Such an undo stops the run, because the position that it returns to has been forgotten.
+- **Does a note's `around` have to be exact?** Taken as only up to 1,000 different cells in one note, since exact counts of ever new names can't fit in bounded memory. A smaller `max_cells` in src/tally.stet lowers the ceiling on memory.
 
 ## Rules that must always hold
 1. My replay ends in the position that the playtest ended in.
-2. Each move in my replay starts from the position that the player made it in.
+2. Each move in my replay starts from the position that the player made it in. They're the player's own moves, with their line and input, in order.
 3. A stretch is cut as a round trip only if every meaningful cell is back as it was, switches and carried items included.
 4. No undone move is left in my replay, and no move that began a round trip that fits in the window. A round trip fits unless one of its moves was made while `--window` of its earlier moves were still uncut. Undone moves don't count. So one of up to `--window` moves always fits.
 5. Every move that the player made is in the replay or counted in one note.
-6. However long the recording is, only a bounded number of moves is held back.
+6. However long the recording is, only a bounded number of moves is held back, and memory stays under a ceiling that its length doesn't raise.
 7. A recording that can't be followed is refused, and never gives a replay that looks complete.
 
 ## Other rules

@@ -60,7 +60,7 @@ It has the same format, without decoration or the numbers of interchangeable pie
 `after` counts the kept moves before it, `lines` gives its first and last lines in the recording, and `around` names up to three cells that the cut `moves` changed most. That's exact if they changed at most 1,000 different cells. Past that it's an estimate, which forgets the quietest.
 
 ## The window
-A move waits until it's too old to undo, then in the window, and then it's written. So memory has a ceiling that depends on the two limits, the board and the longest line, and not on the recording's length. Two million moves took about 3 seconds and 25 MB. Each move that waits also holds the counts for the note before it, of at most 1,000 cells.
+A move waits until it's too old to undo, then in the window, and then it's written. So memory has a ceiling that depends on the two limits, the board and the longest line, and not on the recording's length. Two million moves took about 3 seconds and 25 MB. Each move that waits also holds the counts for the note before it, of at most 1,000 cells. With a full set for every move in the default window, memory leveled off at 750 MB, after 20 million moves.
 
 What's written can't be cut any more:
 
@@ -69,14 +69,34 @@ What's written can't be cut any more:
 - An undo that goes deeper than `--undo-depth` stops the run.
 
 ## What's proved, and what's tested
-These are proved of the trimming core, for any moves and limits, in terms of the meaningful cells that it's given:
+The proofs begin with the events that were read, with just their meaningful cells, and end with the entries that are handed over for printing. src/game.stet defines what a move, an undo and a restart mean, and `is_replay_of` in src/viewer.stet what a true replay is. These hold for any events and limits, as long as the program doesn't crash or run out of memory.
 
-- The finished replay ends in the position that the player ended in.
-- Each kept move starts from the position that it was made in.
-- Cutting a round trip leaves every cell as the player had it. A hash only suggests where to look.
-- An undo returns to the position before the latest move that's still held for undoing, and a restart to the level's first position.
-- Once the moves that are due have been written, no more are held than the two limits allow.
+Of each level's finished replay, as someone would see it who followed its entries, late restarts included:
 
-It's also proved that dropping a piece's number removes nothing but a `#` and digits from its end.
+- It starts and ends in the positions that the player did.
+- Its moves are the player's own, with their line and input, in order. None is repeated, and none was undone.
+- Each of them starts and ends in the positions that it did for the player.
+- Its moves, plus those that its notes count, add up to the moves that were played. The `end` line's two numbers are right.
 
-The rest is only tested: reading the recording, choosing what's decoration, passing events to the core, writing the replay, that every round trip in the window is found, and the notes. The tests compare whole replays with a model that keeps full positions, and replay a trimmed 200,000-line game of Sokoban by the game's own rules.
+Of the trimming:
+
+- The window cuts a stretch only if every cell is back as it was, and never holds an uncut round trip. A hash collision can't change either.
+- Until a level's last move has reached the window, a move leaves it only when it's full and another is due.
+- After each line, no more moves are held than the two limits allow, and no note's counts hold more than 1,000 cells.
+- A restart stays in the replay just when a move of its attempt has been written.
+
+Of the command:
+
+- An event is refused in just three cases: it's outside a level, it's an undo deeper than `--undo-depth`, or it's an undo or a restart whose `cells` lead to the wrong position.
+- A line that can't be read or followed gives a nonzero exit code, and no entry is written after it.
+- A run that succeeds has followed every event that it read, ended the last level, and handed each entry over for printing.
+- Dropping a piece's number removes nothing but a `#` and digits from its end.
+
+These are only tested:
+
+- Reading a line, choosing what's decoration, and printing an entry as JSON or text.
+- Which note a cut move is counted in, and a note's other fields.
+- Rule 4 of NOTES.md as it's worded, on whole replays. The proofs above cover its steps, one at a time.
+- Memory in bytes. test/memory.py compares short and long recordings of six kinds.
+
+The tests compare the replays of generated recordings, some of several levels, with a model that keeps full positions. They also replay a trimmed 200,000-line game of Sokoban by the game's own rules. Overflow and indexes are checked at run time where the compiler can't rule them out, and it isn't proved that a run ends.
