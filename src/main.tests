@@ -55,6 +55,20 @@ test "swapping two crates is a round trip, unless something meaningful differs" 
   })
 }
 
+test "trading one key for another is kept, however --distinct names the keys" with scenarios {
+  input = lines([
+    `{"type":"start","level":1,"cells":{"hands":"key#1","floor":"key#2"}}`,
+    `{"type":"move","move":"trade","cells":{"hands":"key#2","floor":"key#1"}}`,
+  ])
+  with_tool(() => {
+    for pattern in ["key", "key#*", "key#1", "key#2"] {
+      expect run_command("--distinct {pattern}", input: input).stdout.contains(`"kept":1`)
+    }
+
+    expect run_command("--distinct key#3", input: input).stdout.contains(`"kept":0`)
+  })
+}
+
 test "a restart that comes too late stays in the replay, with a warning" with scenarios {
   input = lines([start, step(1), step(2), step(3), restart, step(4)])
   with_tool(() => {
