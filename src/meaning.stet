@@ -18,6 +18,17 @@ pub fn Meaning.of_piece(self, piece: Str) -> Str? {
   if matches_any(@distinct_pieces, kind) { piece } else { kind }
 }
 
+// A piece that the user has called distinct, as it's logged or by its kind, is never taken for
+// another.
+pub proof fn distinct_stays_apart(meaning: Meaning, piece: Str, other: Str) {
+  require piece != other
+  require meaning.distinct_pieces.any(pattern => {
+    glob.matches_wildcard(pattern, piece) or glob.matches_wildcard(pattern, kind_of(piece))
+  })
+
+  claim if meaning.of_piece(piece) is some(meant) { meaning.of_piece(other) != meant }
+}
+
 // Drops a piece's number. Anything else after a # may be state, as in lever#2:up, so it all stays.
 fn kind_of(piece: Str) -> Str {
   claim piece.starts_with(result)
