@@ -25,6 +25,7 @@ SPEC.md gives no log format, so README.md defines one. These depend on the game,
 - A kept move lists only the cells that it really changed.
 - A restart that stays in the replay comes before the note that covers it, and isn't counted in `after` or `kept`.
 - Numbers are compared as they're written, so `1` and `1.0` differ. Piece patterns only match strings.
+- A piece that matches both `--ignore-piece` and `--distinct` is decoration.
 - Blank lines and `note` lines are skipped, so a replay can be read as a recording.
 - A damaged line stops the run, even if it's the last. What has been written by then stays, and the moves still held aren't written.
 - A line that repeats a name, or has half of a surrogate pair, counts as damaged.

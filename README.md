@@ -28,7 +28,7 @@ The `up` and `down` stay because they flipped a switch. Without `--text`, the re
 | `--distinct PATTERN` | Such pieces aren't interchangeable, as when `key#1` only opens `door#1`. |
 | `--text` | Print for a person to read. |
 
-The options with patterns can be repeated. A pattern matches a whole name, without a piece's number. `*` and `?` are wildcards, and `\` escapes one.
+The options with patterns can be repeated. A pattern matches a whole name, and `*` and `?` are wildcards, which `\` escapes. `--ignore-piece` sees a piece without its number. `--distinct` tries it both ways, so `key`, `'key#*'` and `'key#1'` all protect `key#1`.
 
 It exits with 0 when it's done, 1 at a line that it can't follow, and 2 for a bad option or a failed read or write.
 
@@ -91,6 +91,7 @@ Of the command:
 - A line that can't be parsed or followed gives a nonzero exit code, and no entry is written after it.
 - A run that succeeds has followed every event that it read, ended the last level, and handed each entry over for printing.
 - Dropping a piece's number removes nothing but a `#` and digits from its end.
+- A piece that a `--distinct` pattern matches never counts as another piece.
 
 These are only tested:
 

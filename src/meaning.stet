@@ -15,7 +15,9 @@ pub fn Meaning.has_cell(self, cell: Str) -> Bool { not matches_any(@ignored_cell
 pub fn Meaning.of_piece(self, piece: Str) -> Str? {
   kind = kind_of(piece)
   if matches_any(@ignored_pieces, kind) { return none }
-  if matches_any(@distinct_pieces, kind) { piece } else { kind }
+
+  is_distinct = matches_any(@distinct_pieces, kind) or matches_any(@distinct_pieces, piece)
+  if is_distinct { piece } else { kind }
 }
 
 // A piece that the user has called distinct, as it's logged or by its kind, is never taken for
@@ -51,7 +53,10 @@ test "only a number after a name is dropped" {
   expect kind_of(piece) == piece
 }
 
-test "a pattern has to match a whole name, without its number" {
+// Otherwise *1, meant for an animation's frame1, would hide crate#1 too.
+expect (Meaning { ignored_pieces: ["*1"] }).of_piece("crate#1") == "crate"
+
+test "a pattern has to match a whole name, but needn't give its number" {
   meaning = Meaning { ignored_cells: ["fx:*"], ignored_pieces: ["dust"], distinct_pieces: ["k?y"] }
   expect not meaning.has_cell("fx:1,2") and meaning.has_cell("sfx:1") and meaning.has_cell("dust")
   expect meaning.of_piece("dust#3") is none and meaning.of_piece("dustpan") == "dustpan"
