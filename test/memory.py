@@ -1,5 +1,6 @@
 #!/usr/bin/env python3
-"""Checks that the built program takes no more memory for a recording that's eight times as long."""
+"""Checks that the built program takes no more memory for a recording that's eight times as long, or
+whose lines list more than what changed."""
 import itertools
 import os
 import subprocess
@@ -39,3 +40,8 @@ def peak_memory(turn, turn_count):
 for name, turn in TURNS.items():
     short, long = peak_memory(turn, 50_000), peak_memory(turn, 400_000)
     assert long <= short * 1.25, "%s: memory grew from %d to %d" % (name, short, long)
+
+WHOLE_BOARD = "".join(',"%d":"floor"' % cell for cell in range(1000))
+lean = peak_memory(lambda n: [move("at", n)], 2000)
+padded = peak_memory(lambda n: [move("at", str(n) + WHOLE_BOARD)], 2000)
+assert padded <= lean * 1.25, "the whole board: memory grew from %d to %d" % (lean, padded)
