@@ -26,8 +26,27 @@ TURNS = {
 }
 
 
+def cells(pattern):
+    return "".join(pattern % cell for cell in range(1000))
+
+
+# Ways to make a move's line long, without adding to what it changes. Each is some text of the lean
+# line, and what takes its place.
+PADDINGS = {
+    "unchanged cells": ("}}", cells(',"%d":"floor"') + "}}"),
+    "cells that stay empty": ("}}", cells(',"%d":null') + "}}"),
+    "decorative cells": ("}}", cells(',"fx:%d":1') + "}}"),
+    "cells of decorative pieces": ("}}", cells(',"%d":"dust"') + "}}"),
+    "decorative pieces in a changed cell": ("]", ',"dust"' * 5000 + "]"),
+    "a piece's number": ("crate", "crate#" + "1" * 50_000),
+    "a skipped field": ("}}", '},"picture":"%s"}' % ("x" * 50_000)),
+    "spaces in the input": ('"move":1', '"move":[1%s]' % (" " * 50_000)),
+}
+
+
 def peak_memory(turn, turn_count):
-    command = [os.environ["PROGRAM"], "--window", "500"]
+    decoration = ["--ignore-cell", "fx:*", "--ignore-piece", "dust"]
+    command = [os.environ["PROGRAM"], "--window", "500", *decoration]
     child = subprocess.Popen(command, stdin=subprocess.PIPE, stdout=subprocess.DEVNULL, text=True)
     with child.stdin as recording:
         recording.write(START)
@@ -41,7 +60,11 @@ for name, turn in TURNS.items():
     short, long = peak_memory(turn, 50_000), peak_memory(turn, 400_000)
     assert long <= short * 1.25, "%s: memory grew from %d to %d" % (name, short, long)
 
-WHOLE_BOARD = "".join(',"%d":"floor"' % cell for cell in range(1000))
-lean = peak_memory(lambda n: [move("at", n)], 2000)
-padded = peak_memory(lambda n: [move("at", str(n) + WHOLE_BOARD)], 2000)
-assert padded <= lean * 1.25, "the whole board: memory grew from %d to %d" % (lean, padded)
+lean_turn = lambda n: [move("at", '["crate",%d]' % n)]
+lean = peak_memory(lean_turn, 2000)
+padded = {
+    name: peak_memory(lambda n: [line.replace(*padding) for line in lean_turn(n)], 2000)
+    for name, padding in PADDINGS.items()
+}
+costly = {name: peak for name, peak in padded.items() if peak > lean * 1.25}
+assert not costly, "memory grew from %d to %s" % (lean, costly)
