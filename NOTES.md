@@ -22,7 +22,7 @@ SPEC.md gives no log format, so README.md defines one. These depend on the game,
 - A single move that changes nothing meaningful is counted among a note's moves, but not as a round trip.
 - A note doesn't count the round trips inside moves that were undone or lost to a restart.
 - Cells that tie for a note's `around` go in order of name.
-- A kept move lists only the cells that it really changed.
+- A logged move may list cells that it didn't change, and they take no memory while it waits. A kept move lists only the cells that it really changed.
 - A restart that stays in the replay comes before the note that covers it, and isn't counted in `after` or `kept`.
 - Numbers are compared as they're written, so `1` and `1.0` differ. Piece patterns only match strings.
 - A piece that matches both `--ignore-piece` and `--distinct` is decoration.

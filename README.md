@@ -98,6 +98,6 @@ These are only tested:
 - Reading a line, choosing what's decoration, and printing an entry as JSON or text.
 - Which note a cut move is counted in, and a note's other fields.
 - Rule 4 of NOTES.md as it's worded, on whole replays. The proofs above cover its steps, one at a time.
-- Memory in bytes. test/memory.py compares short and long recordings of six kinds.
+- Memory in bytes. test/memory.py compares short recordings with long ones, and lean lines with padded ones.
 
 The tests compare the replays of generated recordings, some of several levels, with a model that keeps full positions. They also replay a trimmed 200,000-line game of Sokoban by the game's own rules. Overflow and indexes are checked at run time where the compiler can't rule them out, and it isn't proved that a run ends.

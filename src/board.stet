@@ -75,6 +75,7 @@ pub fn Board.real_changes(self, take changes: Changes) -> Changes {
   claim every cell, contents in result { contents != @at(cell) }
 
   changes.retain((cell, contents) => contents != @at(cell))
+  changes.shrink_to_fit()  // A game may log its whole board, and thousands of moves are held.
   changes
 }
 
