@@ -69,6 +69,14 @@ test "trading one key for another is kept, however --distinct names the keys" wi
   })
 }
 
+test "a replay's start line lists only the cells that aren't empty" with scenarios {
+  input = start.replace("0", `0,"a":"dust","b":null,"c":[]`)
+  with_tool(() => {
+    expect run_command("--ignore-piece dust", input: input).stdout
+      == lines([start, `{"type":"end","played":0,"kept":0}`])
+  })
+}
+
 test "a restart that comes too late stays in the replay, with a warning" with scenarios {
   input = lines([start, step(1), step(2), step(3), restart, step(4)])
   with_tool(() => {
