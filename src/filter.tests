@@ -31,8 +31,8 @@ data Played { line: Int, from: Position, to: Position }
 
 fn Step.is_move(self) -> Bool { self is not (:undo(_) | :restart(_)) }
 
-fn Playtest.start_line(self, a: Str) -> Text {
-  cells = if @first_a == :nothing { "" } else { "\"a\":{a}" }
+fn start_line(a: Str) -> Text {
+  cells = if a == "null" { "" } else { "\"a\":{a}" }
   "\{\"type\":\"start\",\"level\":1,\"cells\":\{{cells}}}"
 }
 
@@ -60,7 +60,7 @@ fn back_line(kind: Str, listed: Listed, from: Position, to: Position) -> Text {
 
 fn log_of(playtest: Playtest, lines_before: Int = 0) -> List<Text> {
   positions = positions_of(playtest)
-  var log: List<Text> = [playtest.start_line(playtest.first_a.logged)]
+  var log: List<Text> = [start_line(playtest.first_a.logged)]
   for index, step in playtest.steps {
     line = lines_before + log.size + 1
     log.push(match step {
@@ -288,7 +288,7 @@ fn expected_replay(playtest: Playtest, limits: Limits, lines_before: Int = 0) ->
   steps = playtest.steps
   positions = positions_of(playtest)
   model = try model_of(steps, positions, limits, lines_before)
-  var replay: List<Text> = [playtest.start_line(playtest.first_a.meant)], next_line = 2
+  var replay: List<Text> = [start_line(playtest.first_a.meant)], next_line = 2
   for move in model.kept {
     replay.append(model.gap(steps, positions, next_line, move.line - 1))
     replay.push(move_line(lines_before + move.line, changed_cells(move.from, move.to)))

@@ -14,6 +14,11 @@ pub type Event =
 
 // Returns none for a line that has no event.
 pub fn read_event(line: [u8], meaning: Meaning) -> Event? {
+  // A level's first cells go into the replay as they are, where none may be empty.
+  claim if succeeds and result is some(:start(_, cells)) {
+    every _, contents in cells { contents != board.empty }
+  }
+
   if line.trim().is_empty() { return none }
 
   record = json.parse(line)
