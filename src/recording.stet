@@ -28,7 +28,8 @@ pub fn read_event(line: [u8], meaning: Meaning) -> Event? {
 
   kind = record.at("type")
   match kind.text() {
-    "start" => :start(read_label(record.at("level")), read_cells(record.at("cells"), meaning))
+    "start" =>
+      :start(read_label(record.at("level")), read_filled_cells(record.at("cells"), meaning))
     "move" => :move(read_label(record.at("move")), read_cells(record.at("cells"), meaning))
     "undo" => :undo(read_optional_cells(record.at("cells"), meaning))
     "restart" => :restart(read_optional_cells(record.at("cells"), meaning))
@@ -50,6 +51,10 @@ fn read_cells(cells: Node, meaning: Meaning) -> Changes {
   }
 
   changes
+}
+
+fn read_filled_cells(cells: Node, meaning: Meaning) -> Changes {
+  read_cells(cells, meaning).filter((_, contents) => contents != board.empty)
 }
 
 fn read_optional_cells(cells: Node, meaning: Meaning) -> Changes? {
