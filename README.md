@@ -89,6 +89,7 @@ Of the command:
 
 - An event is refused in just three cases: it's outside a level, it's an undo deeper than `--undo-depth`, or it's an undo or a restart whose `cells` lead to the wrong position.
 - A line that can't be parsed or followed gives a nonzero exit code, and no entry is written after it.
+- The two limits are the ones that the options gave.
 - A run that succeeds has followed every event that it read, ended the last level, and handed each entry over for printing.
 - Dropping a piece's number removes nothing but a `#` and digits from its end.
 - A piece that a `--distinct` pattern matches never counts as another piece.

@@ -96,8 +96,15 @@ fn Filter.start_level(edit self, take name: Text, take cells: Changes) -> List<E
   entries
 }
 
+// Returns all that's still held, once the recording is over.
+pub fn Filter.finish(take self) -> List<Entry> {
+  claim (old self).is_ended_by(result)
+
+  @end_level()
+}
+
 // Returns the rest of the current level, if there is one.
-pub fn Filter.end_level(edit self) -> List<Entry> {
+fn Filter.end_level(edit self) -> List<Entry> {
   claim (old self).is_ended_by(result) and @level is none
 
   level = @level.take() else return []

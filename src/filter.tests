@@ -87,7 +87,7 @@ fn run(log: [Text], limits: Limits) -> Run {
     replay.append(entries.map(entry => entry.json()))
   }
 
-  replay.append(filter.end_level().map(entry => entry.json()))
+  replay.append(filter.finish().map(entry => entry.json()))
   Run { replay }
 }
 

@@ -43,6 +43,14 @@ spec fn is_all_followed() -> Bool {
 }
 
 fn trim(options: Options, print: fn([u8]) fails io.Error) {
+  // One filter sees the whole recording, with the limits that were asked for. A second filter, or
+  // an extra finish, could drop the moves that were being held.
+  claim Filter.new.calls.size <= 1 and Filter.finish.calls.size <= 1
+  claim before Filter.new(limits) {
+    limits.window == options.window
+      and limits.undo_depth == (options.undo_depth else options.window)
+  }
+
   // Each event that's read is followed, and all that the filter returns is written, once.
   claim if succeeds {
     after recording.read_event(_, _) returned some(event) { Filter.follow(event: event) returned _ }
@@ -60,7 +68,7 @@ fn trim(options: Options, print: fn([u8]) fails io.Error) {
 
   claim if succeeds { write_all.calls.size == Filter.follow.calls.size + 1 }
   claim if succeeds {
-    last Filter.end_level returned entries and last write_all(entries) returned _
+    last Filter.finish returned entries and last write_all(entries) returned _
   }
 
   claim never uses write except [write_all]
@@ -84,7 +92,7 @@ fn trim(options: Options, print: fn([u8]) fails io.Error) {
     write_all(entries, options, print)
   })
 
-  write_all(filter.end_level(), options, print)
+  write_all(filter.finish(), options, print)
 }
 
 fn write_all(entries: [Entry], options: Options, print: fn([u8]) fails io.Error) {
