@@ -30,7 +30,7 @@ The `up` and `down` stay because they flipped a switch. Without `--text`, the re
 
 The options with patterns can be repeated. A pattern matches a whole name, and `*` and `?` are wildcards, which `\` escapes. `--ignore-piece` sees a piece without its number. `--distinct` tries it both ways, so `key`, `'key#*'` and `'key#1'` all protect `key#1`.
 
-It exits with 0 when it's done, 1 at a line that it can't follow, and 2 for a bad option or a failed read or write.
+It exits with 0 when it's done, 1 at a line that it can't follow, and 2 for a bad option or a failed read or write. If its output is a pipe that's closed early, it exits with 141.
 
 ## The recording
 One JSON object on each line. Other fields, such as a time, are skipped.
@@ -51,16 +51,16 @@ One JSON object on each line. Other fields, such as a time, are skipped.
 - `end` is optional, since the next `start` or the end of the input also ends a level.
 
 ## The replay
-It has the same format, without decoration or the numbers of interchangeable pieces. Each move has its `line` in the recording. A level finishes with an `end` line, so a replay without one is incomplete. All that was cut between two kept moves makes one note:
+It has the same format, without decoration or the numbers of interchangeable pieces. Each move has its `line` in the recording. A level finishes with an `end` line, so a replay without one is incomplete. Only the exit code says that no later level is missing. All that was cut between two kept moves makes one note:
 
 ```json
 {"type":"note","after":4,"lines":[13,14],"moves":1,"round_trips":0,"undos":1,"restarts":0,"around":["2,1","2,2"]}
 ```
 
-`after` counts the kept moves before it, `lines` gives its first and last lines in the recording, and `around` names up to three cells that the cut `moves` changed most. That's exact if they changed at most 1,000 different cells. Past that it's an estimate, which forgets the quietest.
+`after` counts the kept moves before it, `lines` gives its first and last lines in the recording, and `around` names up to three cells that the cut `moves` changed most. That's exact if they changed at most 1,000 different cells. Past that it's an estimate, which can miss the busiest.
 
 ## The window
-A move waits until it's too old to undo, then in the window, and then it's written. So memory has a ceiling that depends on the two limits, the board and the longest line, and not on the recording's length. Two million moves took about 3 seconds and 25 MB. Each move that waits also holds the counts for the note before it, of at most 1,000 cells. With a full set for every move in the default window, memory leveled off at 750 MB, after 20 million moves.
+A move waits until it's too old to undo, then in the window, and then it's written. So memory has a ceiling that depends on the two limits, the board and the longest line, and not on the recording's length. Two million moves took about 3 seconds and 25 MB. Each move that waits also holds the counts for the note before it, of at most 1,000 cells. With the default limits, and a 1,000-cell move undone before each move that stood, memory reached 1.4 GB.
 
 What's written can't be cut any more:
 
@@ -96,7 +96,7 @@ Of the command:
 
 These are only tested:
 
-- Reading a line, choosing what's decoration, and printing an entry as JSON or text.
+- Reading every line of the input, parsing it, choosing what's decoration, and printing an entry as JSON or text.
 - Which note a cut move is counted in, and a note's other fields.
 - Rule 4 of NOTES.md as it's worded, on whole replays. The proofs above cover its steps, one at a time.
 - Memory in bytes. test/memory.py compares short recordings with long ones, and lean lines with padded ones.
