@@ -1,14 +1,7 @@
 # Notes
 
 ## Open questions
-SPEC.md gives no log format, so README.md defines one. These depend on the game, and need the owner's eye:
-
-- **Can a restart be undone?** Taken as no: a restart empties the undo history. A game that allows it should log the restart as an ordinary move, which is then cut as a round trip. If it logs a restart and an undo without `cells`, the replay is wrong, with no warning.
-- **Does an undo take back a move that changed nothing,** such as a bump into a wall? Taken as yes. A game whose undo skips those shouldn't log them. If it does, and its undos have no `cells`, the undone move stays in the replay, with no warning. Requiring `cells` on every undo would catch both this and the case above.
-- **Are the digits after a `#` just a piece's number?** Taken as yes. So without `--distinct`, a move from `paint#000000` to `paint#008000` is cut, and an input such as `push crate#1` can name the wrong crate once a swap of two has been cut. The alternative is to keep all numbers unless an option names the pieces.
-- **Should a level need an `end` line?** Taken as no, since a tester may just quit. So a recording that stops between two lines gives a replay that looks complete, and so does an unfinished replay that's trimmed again. Nothing checks that the level was won.
-- **What if a player goes back further than the window reaches?** A move that has been written can't be unwritten. So such a restart stays in the replay, with a warning. Such an undo stops the run, because the position that it returns to has been forgotten.
-- **Does a note's `around` have to be exact?** Taken as only up to 1,000 different cells in one note, since exact counts of ever new names can't fit in bounded memory. Past that it can miss the busiest cell: if ten moves each change `player` and 1,000 new cells, it names three of the new ones. A smaller `max_cells` in src/tally.stet lowers the ceiling on memory, and a larger one makes more notes exact.
+None.
 
 ## Rules that must always hold
 1. My replay ends in the position that the playtest ended in.
@@ -20,7 +13,13 @@ SPEC.md gives no log format, so README.md defines one. These depend on the game,
 7. A recording that can't be followed is refused, and the level that was under way gets no `end` line. Levels that had ended keep theirs.
 
 ## Other rules
+- A restart can't be undone. A game that allows it should log the restart as an ordinary move.
+- An undo takes back the latest logged move, even a bump that changed nothing.
 - An undo with nothing to take back does nothing, and is counted in a note.
+- A restart that comes too late to cut stays in the replay, and an undo that's too deep stops the run.
+- Digits after a `#` are a piece's number, and only count if `--distinct` names the piece.
+- A level needs no `end` line, so a recording that stops between two lines is taken as complete.
+- A note's `around` may be an estimate once its moves have changed more than 1,000 different cells.
 - A single move that changes nothing meaningful is counted among a note's moves, but not as a round trip.
 - A note doesn't count the round trips inside moves that were undone or lost to a restart.
 - Cells that tie for a note's `around` go in order of name.

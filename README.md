@@ -46,9 +46,9 @@ One JSON object on each line. Other fields, such as a time, are skipped.
 - `start` begins a level, and lists the cells that aren't empty. A `move` lists the new contents of those that it changed. `level` and `move` can be any JSON but null, and are passed on.
 - A cell has any name. **Log all that matters as a cell:** switches, carried items, timers, and whether the level is won. A move that changes no meaningful cell is cut.
 - A cell holds `null`, a piece, or a list of pieces whose order counts. A piece is a string, a number, `true` or `false`.
-- `crate#1` and `crate#2` are both just `crate`. Only digits after the `#` are dropped, so `lever#2:up` is compared whole. If the digits are state, as in `paint#000000`, use `--distinct paint`.
+- `crate#1` and `crate#2` are both just `crate`. Only digits after the `#` are dropped, so `lever#2:up` is compared whole. If the digits are state, as in `paint#000000`, use `--distinct paint`. A game whose inputs name pieces, as in `push crate#1`, needs `--distinct` for them, or a kept input could name the wrong one after a swap is cut.
 - `undo` and `restart` may have `cells` too. They're checked against the board, which catches a game that means something else by them.
-- `end` is optional, since the next `start` or the end of the input also ends a level.
+- `end` is optional, since the next `start` or the end of the input also ends a level. So a recording that stops between two lines is taken as complete.
 
 ## The replay
 It has the same format, without decoration or the numbers of interchangeable pieces. Each move has its `line` in the recording. A level finishes with an `end` line, so a replay without one is incomplete. Only the exit code says that no later level is missing. All that was cut between two kept moves makes one note:
