@@ -159,6 +159,19 @@ test "an end line closes its level" with scenarios {
   })
 }
 
+test "a damaged line just after an end line leaves output that says so" with scenarios {
+  with_tool(() => {
+    run = run_command("", input: lines([start, step(1), `{"type":"end"}`, `{"type":"sta`, step(3)]))
+    expect run.exit_code == 1
+    expect run.stdout == lines([
+      start,
+      kept(1, line: 2),
+      `{"type":"end","played":1,"kept":1}`,
+      `{"type":"error","line":4}`,
+    ])
+  })
+}
+
 const cellar: [u8] = embed "../examples/cellar.jsonl"
 
 test "the README's example keeps the walk to the switch" with scenarios {
