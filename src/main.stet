@@ -76,6 +76,9 @@ fn trim(options: Options, print: fn([u8]) fails io.Error) {
   // A line that can't be followed fails the run, and nothing is written after it.
   claim if succeeds { is_all_followed() }
   claim before write(_, _, _) { is_all_followed() }
+  claim if fails BadLine(bad) {
+    not is_all_followed() and bad.line == recording.read_event.calls.size
+  }
 
   meant = options.meaning()
   var filter = Filter(options.limits()), line = 0
@@ -114,6 +117,13 @@ fn write(entry: Entry, options: Options, print: fn([u8]) fails io.Error) {
 
 fn main() -> u8 {
   claim if result == 0 { trim never failed }
+
+  // The output of a refused recording ends by saying so, and a failed write can't pass for that.
+  claim if result == 1 {
+    last write(entry) returned _
+      and entry is :error(line)
+      and line == recording.read_event.calls.size
+  }
 
   options = cli.read<Options>("trim-wandering") catch e { return cli.report(e) }
   io.with_stdout(print => trim(options, print)) catch e {

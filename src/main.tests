@@ -11,6 +11,8 @@ fn step(to: Int) -> Text {
 
 fn kept(to: Int, line: Int) -> Text { step(to).replace(`"cells"`, "\"line\":{line},\"cells\"") }
 
+fn stopped_at(line: Int) -> Text { `{"type":"error","line":LINE}`.replace("LINE", "{line}") }
+
 fn lines(texts: [Text]) -> Text { texts.map(text => "{text}\n").join("") }
 
 fn with_tool(scene: fn()) {
@@ -169,6 +171,24 @@ test "a damaged line just after an end line leaves output that says so" with sce
       `{"type":"end","played":1,"kept":1}`,
       `{"type":"error","line":4}`,
     ])
+  })
+}
+
+test "wherever a line is refused, the output ends by giving its number" with scenarios {
+  set_time_limit(120s)
+  end = `{"type":"end"}`
+  good: List<Text> = [start, step(1), step(2), step(3), restart, end, "", start, start]
+  before = good[..each(0..=good.size)]
+  bad = each(`{"type":"sta`, `{"type":"error","line":1}`, `{"type":"undo","cells":{"at":9}}`)
+  input = lines(before) + lines([bad, start, step(1), end])
+  line = before.size + 1
+  with_tool(() => {
+    text = run_command("-w 1 --text", input: input)
+    expect text.exit_code == 1 and text.stdout.lines().last() == "Stopped at line {line}."
+
+    run = run_command("-w 1", input: input)
+    expect run.exit_code == 1 and run.stdout.lines().last() == stopped_at(line)
+    expect run_command("", input: run.stdout).exit_code == 1
   })
 }
 
