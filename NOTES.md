@@ -10,7 +10,7 @@ None.
 4. No undone move is left in my replay, and no move that began a round trip that fits in the window. A round trip fits unless one of its moves was made while `--window` of its earlier moves were still uncut. Undone moves don't count. So one of up to `--window` moves always fits.
 5. Every move that the player made is in the replay or counted in one note.
 6. However long the recording is, only a bounded number of moves is held back, and memory stays under a ceiling that its length doesn't raise.
-7. A recording that can't be followed is refused, and the level that was under way gets no `end` line. Levels that had ended keep theirs.
+7. A recording that can't be followed is refused, and never gives a replay that looks complete.
 
 ## Other rules
 - A restart can't be undone. A game that allows it should log the restart as an ordinary move.
@@ -29,4 +29,5 @@ None.
 - A piece that matches both `--ignore-piece` and `--distinct` is decoration.
 - Blank lines and `note` lines are skipped, so a replay can be read as a recording.
 - A damaged line stops the run, even if it's the last. What has been written by then stays, and the moves still held aren't written.
+- If a refused run can't write its `error` line, it exits as for any failed write, and not with 1.
 - A line that repeats a name, or has half of a surrogate pair, counts as damaged.

@@ -51,13 +51,15 @@ One JSON object on each line. Other fields, such as a time, are skipped.
 - `end` is optional, since the next `start` or the end of the input also ends a level. So a recording that stops between two lines is taken as complete.
 
 ## The replay
-It has the same format, without decoration or the numbers of interchangeable pieces. Each move has its `line` in the recording. A level finishes with an `end` line, so a replay without one is incomplete. Only the exit code says that no later level is missing. All that was cut between two kept moves makes one note:
+It has the same format, without decoration or the numbers of interchangeable pieces. Each move has its `line` in the recording. A level finishes with an `end` line, so a replay without one is incomplete. All that was cut between two kept moves makes one note:
 
 ```json
 {"type":"note","after":4,"lines":[13,14],"moves":1,"round_trips":0,"undos":1,"restarts":0,"around":["2,1","2,2"]}
 ```
 
 `after` counts the kept moves before it, `lines` gives its first and last lines in the recording, and `around` names up to three cells that the cut `moves` changed most. That's exact if they changed at most 1,000 different cells. Past that it's an estimate, which can miss the busiest.
+
+A run that exits with 1 finishes its output with `{"type":"error","line":4}`, or with `--text`, `Stopped at line 4.` That's the line that it refused. The moves that it still held aren't written. An `error` line in a recording is refused, so trimming such output again fails too.
 
 ## The window
 A move waits until it's too old to undo, then in the window, and then it's written. So memory has a ceiling that depends on the two limits, the board and the longest line, and not on the recording's length. Two million moves took about 3 seconds and 25 MB. Each move that waits also holds the counts for the note before it, of at most 1,000 cells. With the default limits, and a 1,000-cell move undone before each move that stood, memory reached 1.4 GB.
@@ -88,7 +90,8 @@ Of the trimming:
 Of the command:
 
 - An event is refused in just three cases: it's outside a level, it's an undo deeper than `--undo-depth`, or it's an undo or a restart whose `cells` lead to the wrong position.
-- A line that can't be parsed or followed gives a nonzero exit code, and no entry is written after it.
+- A line that can't be parsed or followed gives a nonzero exit code, and no more of the replay is written after it.
+- If the exit code is 1, the last entry that was handed over for printing is an error with the refused line's number.
 - The two limits are the ones that the options gave.
 - A run that succeeds has followed every event that it read, ended the last level, and handed each entry over for printing.
 - Dropping a piece's number removes nothing but a `#` and digits from its end.

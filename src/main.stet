@@ -73,7 +73,7 @@ fn trim(options: Options, print: fn([u8]) fails io.Error) {
 
   claim never uses write except [write_all]
 
-  // A line that can't be followed fails the run, and nothing is written after it.
+  // A line that can't be followed fails the run, and no more of the replay is written after it.
   claim if succeeds { is_all_followed() }
   claim before write(_, _, _) { is_all_followed() }
   claim if fails BadLine(bad) {
@@ -115,6 +115,16 @@ fn write(entry: Entry, options: Options, print: fn([u8]) fails io.Error) {
   print("{if options.text { entry.text() } else { entry.json() }}\n")
 }
 
+// Says why the run stopped, and marks its output as incomplete. Returns the exit code.
+fn refuse(bad: BadLine, options: Options) -> u8 {
+  Log.line("trim-wandering: line {bad.line}: {bad.reason}")
+  io.with_stdout(print => write(:error(bad.line), options, print)) catch reason {
+    return io.report(2, "trim-wandering: {reason}")
+  }
+
+  1
+}
+
 fn main() -> u8 {
   claim if result == 0 { trim never failed }
 
@@ -128,7 +138,7 @@ fn main() -> u8 {
   options = cli.read<Options>("trim-wandering") catch e { return cli.report(e) }
   io.with_stdout(print => trim(options, print)) catch e {
     return match e {
-      BadLine(bad) => io.report(1, "trim-wandering: line {bad.line}: {bad.reason}")
+      BadLine(bad) => refuse(bad, options)
       io.Error(reason) => io.report(2, "trim-wandering: {reason}")
     }
   }

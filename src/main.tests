@@ -96,8 +96,12 @@ test "a restart that comes too late stays in the replay, with a warning" with sc
   })
 }
 
-fn refused(stdout: Str, message: Str) -> CommandResult {
-  CommandResult { exit_code: 1, stdout, stderr: "trim-wandering: {message}\n" }
+fn refused(written: Str, line: Int, reason: Str) -> CommandResult {
+  CommandResult {
+    exit_code: 1,
+    stdout: "{written}{stopped_at(line)}\n",
+    stderr: "trim-wandering: line {line}: {reason}\n",
+  }
 }
 
 test "a recording that can't be followed is refused, and its replay has no end line"
@@ -105,14 +109,15 @@ test "a recording that can't be followed is refused, and its replay has no end l
   deep = lines([start, step(1), step(2), undo, undo])
   with_tool(() => {
     expect run_command("", input: step(1))
-      == refused("", "line 1: a level has to begin with a start line")
+      == refused("", 1, "a level has to begin with a start line")
     expect run_command("", input: lines([start, `{"type":"move","move":"go"}`]))
-      == refused(lines([start]), `line 2: "cells": is needed`)
+      == refused(lines([start]), 2, `"cells": is needed`)
     expect run_command("", input: start.replace("0", "\{}"))
-      == refused("", `line 1: "cells.at": must be a piece: a string, a number, true or false`)
+      == refused("", 1, `"cells.at": must be a piece: a string, a number, true or false`)
     expect run_command("-w 1", input: deep) == refused(
       lines([start]),
-      "line 5: this undo goes back too far to follow, so use a larger --undo-depth",
+      5,
+      "this undo goes back too far to follow, so use a larger --undo-depth",
     )
     expect run_command("-w 1 --undo-depth 2", input: deep).exit_code == 0
   })
@@ -123,7 +128,7 @@ test "a last line that's cut short leaves what was written, and the held moves u
   input = lines([start, step(1), step(2), step(3)]) + `{"type":"mo`
   with_tool(() => {
     run = run_command("-w 1", input: input)
-    expect run.exit_code == 1 and run.stdout == lines([start, kept(1, line: 2)])
+    expect run.exit_code == 1 and run.stdout == lines([start, kept(1, line: 2), stopped_at(5)])
     expect run.stderr.starts_with("trim-wandering: line 5: ")
   })
 }
@@ -142,13 +147,13 @@ test "the cells of an undo or a restart have to agree with the board" with scena
 
       for cells in [`{}`, `{"at":2}`, `{"at":0,"door":"open"}`] {
         expect run_command("", input: lines([start, step(1), with_cells(event, cells)]))
-          == refused(lines([start]), "line 3: {problem}")
+          == refused(lines([start]), 3, problem)
       }
     }
 
     // This game lets a restart be undone.
     expect run_command("", input: lines([start, step(1), restart, with_cells(undo, `{"at":1}`)]))
-      == refused(lines([start]), "line 4: {wrong_undo}")
+      == refused(lines([start]), 4, wrong_undo)
   })
 }
 
@@ -156,7 +161,8 @@ test "an end line closes its level" with scenarios {
   with_tool(() => {
     expect run_command("", input: lines([start, `{"type":"end"}`, undo])) == refused(
       lines([start, `{"type":"end","played":0,"kept":0}`]),
-      "line 3: a level has to begin with a start line",
+      3,
+      "a level has to begin with a start line",
     )
   })
 }
