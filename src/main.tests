@@ -157,6 +157,32 @@ test "the cells of an undo or a restart have to agree with the board" with scena
   })
 }
 
+const unclear_undo =
+  "it's unclear what this undo takes back, so log the undo's cells or use --trust-undos"
+
+const bump = `{"type":"move","move":"bump","cells":{}}`
+
+test "an undo without cells is refused after a move that changed nothing meaningful"
+    with scenarios {
+  idle = each(bump, `{"type":"move","move":"wait","cells":{"at":1,"steps":2,"a":"dust"}}`)
+  input = lines([start, step(1), idle, each(undo, `{"type":"undo","cells":null}`)])
+  with_tool(() => {
+    expect run_command("--ignore-cell steps --ignore-piece dust", input: input)
+      == refused(lines([start]), 4, unclear_undo)
+  })
+}
+
+test "an undo without cells is refused when it reaches back to a restart" with scenarios {
+  with_tool(() => {
+    run = run_command("--text", input: lines([start, step(1), restart, step(5), undo, undo]))
+    expect run == CommandResult {
+      exit_code: 1,
+      stdout: "Level hall\nStopped at line 6.\n",
+      stderr: "trim-wandering: line 6: {unclear_undo}\n",
+    }
+  })
+}
+
 test "an end line closes its level" with scenarios {
   with_tool(() => {
     expect run_command("", input: lines([start, `{"type":"end"}`, undo])) == refused(
