@@ -15,7 +15,9 @@ pub type Filter { pub readonly limits: Limits, pub readonly level: Level? = none
 pub spec fn Filter.can_follow(self, event: Event) -> Bool {
   level = @level else return event is :start(_, _)
   match event {
-    :undo(cells) => not level.is_undo_too_deep() and level.agrees(cells, level.game().after_undo())
+    :undo(cells) => not level.is_undo_too_deep()
+      and not level.lacks_cells(cells)
+      and level.agrees(cells, level.game().after_undo())
     :restart(cells) => level.agrees(cells, level.game().after_restart())
     :start(_, _) | :move(_, _) | :end => true
   }

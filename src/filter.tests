@@ -25,6 +25,9 @@ type Step =
 // One level's part of a recording.
 data Playtest { first_a: Contents = :nothing, steps: List<Step>, has_end_line: Bool = false }
 
+// How a game's undo may differ from the one that the program follows.
+data UndoRule { skips_bumps: Bool = false, undoes_restarts: Bool = false }
+
 type SmallLimit = Int where 1 <= it <= 6
 data Position { a: Text = "null", b: Text = "null" }
 data Played { line: Int, from: Position, to: Position }
@@ -58,8 +61,8 @@ fn back_line(kind: Str, listed: Listed, from: Position, to: Position) -> Text {
   "\{\"type\":\"{kind}\",\"cells\":\{{cells}}}"
 }
 
-fn log_of(playtest: Playtest, lines_before: Int = 0) -> List<Text> {
-  positions = positions_of(playtest)
+fn log_of(playtest: Playtest, lines_before: Int = 0, rule: UndoRule = UndoRule {}) -> List<Text> {
+  positions = positions_of(playtest, rule)
   var log: List<Text> = [start_line(playtest.first_a.logged)]
   for index, step in playtest.steps {
     line = lines_before + log.size + 1
@@ -100,7 +103,7 @@ fn trim(log: [Text], limits: Limits) -> List<Text>? {
 }
 
 // Follows a playtest as the game does. Returns the position after each line, from line 1.
-fn positions_of(playtest: Playtest) -> List<Position> {
+fn positions_of(playtest: Playtest, rule: UndoRule = UndoRule {}) -> List<Position> {
   first = Position { a: playtest.first_a.meant }
   var positions: List<Position> = [first], earlier = List<Position>(), now = first
   for step in playtest.steps {
@@ -111,11 +114,12 @@ fn positions_of(playtest: Playtest) -> List<Position> {
       :set_both(a, b) => now = Position { a: a.meant, b: b.meant }
       :undo(_) => if earlier.pop() is some(before) { now = before }
       :restart(_) => {
+        if rule.undoes_restarts { earlier.push(now) } else { earlier.clear() }
         now = first
-        earlier.clear()
       }
     }
 
+    if rule.skips_bumps and step.is_move() and earlier.last() == now { earlier.pop() }
     positions.push(now)
   }
 
@@ -165,13 +169,10 @@ fn check_no_wandering(kept_lines: [Int], attempts: [List<Played>], window: Int) 
   }
 }
 
-// Watches the replay as a player would, without asking how it was trimmed.
-fn check_no_harm(playtest: Playtest, limits: Limits) {
-  replay = trim(log_of(playtest), limits) else return
-  steps = playtest.steps
-  positions = positions_of(playtest)
-  var now = positions[0], visited: List<Position> = [positions[0]], accounted = 0
-  var kept_lines = List<Int>()
+// Watches the replay as a player would, without asking how it was trimmed. Returns the positions
+// that it passes through.
+fn check_positions(replay: [Text], positions: [Position]) -> List<Position> {
+  var now = positions[0], visited: List<Position> = [positions[0]]
   for text in replay {
     entry = json.parse(text)
     match entry.at("type").text() {
@@ -179,19 +180,35 @@ fn check_no_harm(playtest: Playtest, limits: Limits) {
         expect now == positions[entry.at("line").int() - 2]
         if entry.at("cells").get("a") is some(a) { now.a = a.json() }
         if entry.at("cells").get("b") is some(b) { now.b = b.json() }
-        if limits.window >= steps.size { expect not visited.has(now) }
         visited.push(now)
-        kept_lines.push(entry.at("line").int())
-        accounted += 1
       }
       "restart" => now = positions[0]
-      "note" => accounted += entry.at("moves").int()
       else => {}
     }
   }
 
-  expect now == positions[steps.size]
-  expect accounted == steps.count(step => step.is_move())
+  expect now == positions.last()
+  visited
+}
+
+fn check_no_harm(playtest: Playtest, limits: Limits) {
+  replay = trim(log_of(playtest), limits) else return
+  steps = playtest.steps
+  positions = positions_of(playtest)
+  visited = check_positions(replay, positions)
+  if limits.window >= steps.size { expect Set.of(visited).size == visited.size }
+
+  var kept_lines = List<Int>(), noted = 0
+  for text in replay {
+    entry = json.parse(text)
+    match entry.at("type").text() {
+      "move" => kept_lines.push(entry.at("line").int())
+      "note" => noted += entry.at("moves").int()
+      else => {}
+    }
+  }
+
+  expect kept_lines.size + noted == steps.count(step => step.is_move())
   check_no_wandering(kept_lines, attempts_of(steps, positions), limits.window)
 }
 
@@ -310,6 +327,11 @@ fn limits_that_fit(playtest: Playtest) -> Limits {
   Limits { window: playtest.steps.size + 1, undo_depth: playtest.steps.size + 1 }
 }
 
+// Each number below `choices.size.pow(size)` gives a different sequence.
+fn nth_sequence(number: Int, choices: [Step], size: Size) -> List<Step> {
+  List.filled_by(size, index => choices[number / choices.size.pow(index) % choices.size])
+}
+
 test "a playtest that fits in the window" (playtest: Playtest) {
   check(playtest, limits_that_fit(playtest))
 }
@@ -370,6 +392,26 @@ test "an undo or a restart is refused just when its cells lead somewhere else" (
   }
 }
 
+test "whatever a game's undo takes back, its replay is right or an undo is refused" {
+  rule = UndoRule { skips_bumps: each(false, true), undoes_restarts: each(false, true) }
+  choices = [
+    Step.set_a(:key),
+    :set_a(:nothing),
+    :undo(:no_cells),
+    :undo(:changed_cells),
+    :restart(:no_cells),
+  ]
+  for number in 0..choices.size.pow(5) {
+    playtest = Playtest { steps: nth_sequence(number, choices, size: 5) }
+    outcome = run(log_of(playtest, rule: rule), limits_that_fit(playtest))
+    if outcome.problem is some(problem) {
+      expect problem is :unclear_undo | :wrong_undo
+    } else {
+      _ = check_positions(outcome.replay, positions_of(playtest, rule))
+    }
+  }
+}
+
 // Generated lists restart too often for many moves to leave the window.
 test "long playtests with few restarts" {
   var rng = random.new(each(0..20))
@@ -398,8 +440,7 @@ test "every walk of six moves among four positions" {
 
   // It makes no difference which of the other positions the first move goes to.
   for walk in 0..places.size.pow(5) {
-    rest = List.filled_by(5, index => places[walk / places.size.pow(index) % places.size])
-    check(Playtest { steps: [places[1]] + rest }, limits)
+    check(Playtest { steps: [places[1]] + nth_sequence(walk, places, size: 5) }, limits)
   }
 }
 

@@ -25,6 +25,7 @@ pub spec data Game {
   move_count: Int = 0,     // This includes the undone ones.
   attempt_size: Int = 0,   // How many of `moves` came since the start or the latest restart.
   greatest_size: Int = 0,  // The most that there have been in this attempt.
+  has_restarted: Bool = false,
 } where 0 <= attempt_size <= moves.size
 
 pub spec fn new_game(cells: Changes) -> Game {
@@ -52,7 +53,15 @@ pub spec fn Game.after_undo(self) -> Game {
 }
 
 pub spec fn Game.after_restart(self) -> Game {
-  Game { ..self, now: @start, attempt_size: 0, greatest_size: 0 }
+  Game { ..self, now: @start, attempt_size: 0, greatest_size: 0, has_restarted: true }
+}
+
+// Whether an undo would mean something else in a game whose undo skips bumps, or takes back a restart.
+pub spec fn Game.is_undo_unclear(self) -> Bool {
+  if @attempt_size == 0 { return @has_restarted }
+
+  latest = @moves[@moves.size - 1]
+  every cell: Text { latest.from.at(cell) == latest.to.at(cell) }
 }
 
 // Some of a game's moves, by their indexes.

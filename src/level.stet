@@ -36,6 +36,11 @@ pub spec fn Level.is_undo_too_deep(self) -> Bool {
   0 < @game().attempt_size <= @game().greatest_size - @trimmer.limits.undo_depth
 }
 
+// Whether an undo has no cells, though it can't be followed without them.
+pub spec fn Level.lacks_cells(self, cells: Changes?) -> Bool {
+  cells is none and @game().is_undo_unclear() and not @trimmer.limits.trusts_undos
+}
+
 // Whether the cells of an undo or a restart, if it has any, take the player to the right position.
 pub spec fn Level.agrees(self, cells: Changes?, next: Game) -> Bool {
   if cells is some(logged) { looks_same(:changed(@game().now, logged), next.now) } else { true }
@@ -69,6 +74,8 @@ pub fn Level.undo(edit self, line: Int, cells: Changes?) {
   spec next = (old self).game().after_undo()
   claim if (old self).is_undo_too_deep() {
     fails :undo_too_deep
+  } else if (old self).lacks_cells(cells) {
+    fails :unclear_undo
   } else if not (old self).agrees(cells, next) {
     fails :wrong_undo
   } else {

@@ -14,6 +14,7 @@ pub type MoveLimit = Int where it >= 1
 pub data Limits {
   window: MoveLimit,      // The longest round trip that's cut.
   undo_depth: MoveLimit,  // How many of the latest moves can be undone.
+  trusts_undos: Bool = false,  // Whether an unclear undo is followed.
 }
 
 pub data UndoTooDeep {}
