@@ -11,11 +11,13 @@ None.
 5. Every move that the player made is in the replay or counted in one note.
 6. However long the recording is, only a bounded number of moves is held back, and memory stays under a ceiling that its length doesn't raise.
 7. A recording that can't be followed is refused, and never gives a replay that looks complete.
+8. Unless I give `--trust-undos`, an unclear undo is refused. README.md says which those are. The flag changes nothing else.
 
 ## Other rules
 - A restart can't be undone. A game that allows it should log the restart as an ordinary move.
 - An undo takes back the latest logged move, even a bump that changed nothing.
-- An undo with nothing to take back does nothing, and is counted in a note.
+- An undo with nothing to take back does nothing, and is counted in a note, unless it's refused as unclear.
+- An undo that's too deep is reported as that, even if the move that it would take back was a bump.
 - A restart that comes too late to cut stays in the replay, and an undo that's too deep stops the run.
 - Digits after a `#` are a piece's number, and only count if `--distinct` names the piece.
 - A level needs no `end` line, so a recording that stops between two lines is taken as complete.

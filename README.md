@@ -23,6 +23,7 @@ The `up` and `down` stay because they flipped a switch. Without `--text`, the re
 |-|-|
 | `-w`, `--window N` | Cut round trips of up to N moves. The default is 10,000. |
 | `--undo-depth N` | Let the latest N moves be undone. The default is the window's size. |
+| `--trust-undos` | Follow an unclear undo, and don't refuse it. See below. |
 | `--ignore-cell PATTERN` | Cells with such a name are decoration, such as `steps` or `'fx:*'`. |
 | `--ignore-piece PATTERN` | Such pieces are decoration, such as `footprint` or `'facing-*'`. |
 | `--distinct PATTERN` | Such pieces aren't interchangeable, as when `key#1` only opens `door#1`. |
@@ -48,6 +49,7 @@ One JSON object on each line. Other fields, such as a time, are skipped.
 - A cell holds `null`, a piece, or a list of pieces whose order counts. A piece is a string, a number, `true` or `false`.
 - `crate#1` and `crate#2` are both just `crate`. Only digits after the `#` are dropped, so `lever#2:up` is compared whole. If the digits are state, as in `paint#000000`, use `--distinct paint`. A game whose inputs name pieces, as in `push crate#1`, needs `--distinct` for them, or a kept input could name the wrong one after a swap is cut.
 - `undo` and `restart` may have `cells` too. They're checked against the board, which catches a game that means something else by them.
+- An undo takes back the latest logged move, even a bump, and can't take back a restart. Games differ there, so an undo whose `cells` is missing or null is *unclear* if that move changed no meaningful cell, or if there's no move to take back and the level has had a restart. It's refused, unless you give `--trust-undos` to say that your game's undo works this way. One with `"cells":{}` is never unclear.
 - `end` is optional, since the next `start` or the end of the input also ends a level. So a recording that stops between two lines is taken as complete.
 
 ## The replay
@@ -89,10 +91,10 @@ Of the trimming:
 
 Of the command:
 
-- An event is refused in just three cases: it's outside a level, it's an undo deeper than `--undo-depth`, or it's an undo or a restart whose `cells` lead to the wrong position.
+- An event is refused in just four cases: it's outside a level, it's an undo deeper than `--undo-depth`, it's an unclear undo without `--trust-undos`, or it's an undo or a restart whose `cells` lead to the wrong position.
 - A line that can't be parsed or followed gives a nonzero exit code, and no more of the replay is written after it.
 - If the exit code is 1, the last entry that was handed over for printing is an error with the refused line's number.
-- The two limits are the ones that the options gave.
+- The two limits, and whether undos are trusted, are as the options gave them.
 - A run that succeeds has followed every event that it read, ended the last level, and handed each entry over for printing.
 - Dropping a piece's number removes nothing but a `#` and digits from its end.
 - A piece that a `--distinct` pattern matches never counts as another piece.
@@ -104,4 +106,4 @@ These are only tested:
 - Rule 4 of NOTES.md as it's worded, on whole replays. The proofs above cover its steps, one at a time.
 - Memory in bytes. test/memory.py compares short recordings with long ones, and lean lines with padded ones.
 
-The tests compare the replays of generated recordings, some of several levels, with a model that keeps full positions. They also replay a trimmed 200,000-line game of Sokoban by the game's own rules. Overflow and indexes are checked at run time where the compiler can't rule them out, and it isn't proved that a run ends.
+The tests compare the replays of generated recordings, some of several levels, with a model that keeps full positions. They play games whose undo skips bumps or takes back restarts, and expect a true replay or a refusal. They also replay a trimmed 200,000-line game of Sokoban by the game's own rules. Overflow and indexes are checked at run time where the compiler can't rule them out, and it isn't proved that a run ends.

@@ -94,12 +94,11 @@ fn run(log: [Text], limits: Limits) -> Run {
   Run { replay }
 }
 
-// The program's replay, or none if it refused an undo as too deep.
-fn trim(log: [Text], limits: Limits) -> List<Text>? {
-  outcome = run(log, limits)
-  problem = outcome.problem else return outcome.replay
-  expect problem == :undo_too_deep
-  none
+type Outcome = replay(List<Text>) | refused(Problem)
+
+fn trim(log: [Text], limits: Limits) -> Outcome {
+  Run { replay, problem } = run(log, limits)
+  if problem is some(reason) { :refused(reason) } else { :replay(replay) }
 }
 
 // Follows a playtest as the game does. Returns the position after each line, from line 1.
@@ -192,7 +191,7 @@ fn check_positions(replay: [Text], positions: [Position]) -> List<Position> {
 }
 
 fn check_no_harm(playtest: Playtest, limits: Limits) {
-  replay = trim(log_of(playtest), limits) else return
+  :replay(replay) = trim(log_of(playtest), limits) else return
   steps = playtest.steps
   positions = positions_of(playtest)
   visited = check_positions(replay, positions)
@@ -232,14 +231,23 @@ fn Model.pass_on(edit self, window: Int) {
   @window.truncate(first)
 }
 
-fn model_of(steps: [Step], positions: [Position], limits: Limits, lines_before: Int) -> Model? {
+fn model_of(steps: [Step], positions: [Position], limits: Limits, lines_before: Int) -> Model {
   var model = Model { lines_before }, standing = 0, kept_before_attempt = 0
   for index, step in steps {
     line = index + 2
     match step {
-      :undo(_) => if standing > 0 {
-        _ = try model.history.pop()
-        standing -= 1
+      :undo(listed) => {
+        is_unclear = if standing > 0 {
+          move = model.history.pop() else fail Problem.undo_too_deep
+          standing -= 1
+          move.from == move.to
+        } else {
+          steps[..index].any(earlier => earlier is :restart(_))
+        }
+
+        if is_unclear and listed is :no_cells and not limits.trusts_undos {
+          fail Problem.unclear_undo
+        }
       }
       :restart(_) => {
         if model.kept.size > kept_before_attempt { model.late_restarts.push(line) }
@@ -301,10 +309,13 @@ fn Model.gap(self, steps: [Step], positions: [Position], first: Int, last: Int) 
   entries
 }
 
-fn expected_replay(playtest: Playtest, limits: Limits, lines_before: Int = 0) -> List<Text>? {
+fn expected_outcome(playtest: Playtest, limits: Limits, lines_before: Int = 0) -> Outcome {
   steps = playtest.steps
   positions = positions_of(playtest)
-  model = try model_of(steps, positions, limits, lines_before)
+  model = model_of(steps, positions, limits, lines_before) catch problem {
+    return :refused(problem)
+  }
+
   var replay: List<Text> = [start_line(playtest.first_a.meant)], next_line = 2
   for move in model.kept {
     replay.append(model.gap(steps, positions, next_line, move.line - 1))
@@ -315,13 +326,18 @@ fn expected_replay(playtest: Playtest, limits: Limits, lines_before: Int = 0) ->
   replay.append(model.gap(steps, positions, next_line, steps.size + 1))
   played = steps.count(step => step.is_move())
   replay.push("\{\"type\":\"end\",\"played\":{played},\"kept\":{model.kept.size}}")
-  replay
+  :replay(replay)
 }
 
 fn check(playtest: Playtest, limits: Limits) {
   check_no_harm(playtest, limits)
-  expect trim(log_of(playtest), limits) == expected_replay(playtest, limits)
+  expect trim(log_of(playtest), limits) == expected_outcome(playtest, limits)
 }
+
+fn trusting(limits: Limits) -> Limits { Limits { ..limits, trusts_undos: true } }
+
+// Many playtests have an unclear undo somewhere, and only a trusting run gets to their end.
+fn both_ways(limits: Limits) -> [Limits; 2] { [limits, trusting(limits)] }
 
 fn limits_that_fit(playtest: Playtest) -> Limits {
   Limits { window: playtest.steps.size + 1, undo_depth: playtest.steps.size + 1 }
@@ -333,7 +349,7 @@ fn nth_sequence(number: Int, choices: [Step], size: Size) -> List<Step> {
 }
 
 test "a playtest that fits in the window" (playtest: Playtest) {
-  check(playtest, limits_that_fit(playtest))
+  for limits in both_ways(limits_that_fit(playtest)) { check(playtest, limits) }
 }
 
 test "a playtest that overflows the window" (
@@ -341,7 +357,7 @@ test "a playtest that overflows the window" (
   window: SmallLimit,
   undo_depth: SmallLimit,
 ) {
-  check(playtest, Limits { window, undo_depth })
+  for limits in both_ways(Limits { window, undo_depth }) { check(playtest, limits) }
 }
 
 test "nothing carries over from one level to the next" (
@@ -349,20 +365,19 @@ test "nothing carries over from one level to the next" (
   window: SmallLimit,
   undo_depth: SmallLimit,
 ) {
-  limits = Limits { window, undo_depth }
-  var log = List<Text>(), expected: List<Text>? = List<Text>()
-  for playtest in playtests {
-    replay = expected_replay(playtest, limits, lines_before: log.size)
-    expected = if expected is some(earlier) and replay is some(more) {
-      earlier + more
-    } else {
-      none
+  for limits in both_ways(Limits { window, undo_depth }) {
+    var log = List<Text>(), expected = Outcome.replay([])
+    for playtest in playtests {
+      if expected is :replay(earlier) {
+        next = expected_outcome(playtest, limits, lines_before: log.size)
+        expected = if next is :replay(more) { :replay(earlier + more) } else { next }
+      }
+
+      log.append(log_of(playtest, lines_before: log.size))
     }
 
-    log.append(log_of(playtest, lines_before: log.size))
+    expect trim(log, limits) == expected
   }
-
-  expect trim(log, limits) == expected
 }
 
 test "an undo or a restart is refused just when its cells lead somewhere else" (
@@ -383,7 +398,7 @@ test "an undo or a restart is refused just when its cells lead somewhere else" (
       for listed in [Listed.changed_cells, :all_cells] {
         logged = Position { a: a.meant, b: b.meant }
         last_line = back_line(kind, listed, positions[steps.size], logged)
-        outcome = run(log_of(playtest) + [last_line], limits_that_fit(playtest))
+        outcome = run(log_of(playtest) + [last_line], trusting(limits_that_fit(playtest)))
         is_right = logged == positions[steps.size + 1]
         expect outcome.problem == if is_right { none } else { problem }
         expect outcome.replay.any(line => line.contains(`"end"`)) == is_right
@@ -426,7 +441,9 @@ test "long playtests with few restarts" {
     }
   })
 
-  check(Playtest { steps }, Limits { window: each(1, 2, 4, 150), undo_depth: each(3, 8) })
+  for limits in both_ways(Limits { window: each(1, 2, 4, 150), undo_depth: each(3, 8) }) {
+    check(Playtest { steps }, limits)
+  }
 }
 
 test "every walk of six moves among four positions" {
@@ -445,9 +462,9 @@ test "every walk of six moves among four positions" {
 }
 
 test "trimming a replay again cuts nothing" (steps: List<Step>) {
-  limits = Limits { window: steps.size + 1, undo_depth: steps.size + 1 }
-  replay = trim(log_of(Playtest { steps }), limits) else panic("no undo is too deep")
-  again = trim(replay, limits) else panic("a replay has no undos")
+  limits = trusting(limits_that_fit(Playtest { steps }))
+  :replay(replay) = trim(log_of(Playtest { steps }), limits) else panic("no undo is too deep")
+  :replay(again) = trim(replay, limits) else panic("a replay has no undos")
   expect again.size == replay.count(line => not line.contains("note"))
   expect not again.any(line => line.contains("note"))
 }
@@ -462,7 +479,7 @@ test "a damaged line is read or refused, and never crashes the program" (
   index = Int(place) % log.size
   if byte is some(damage) { log[index] = damage } else { log.truncate(index) }
 
-  var filter = Filter(Limits { window: 2, undo_depth: 2 })
+  var filter = Filter(Limits { window: 2, undo_depth: 2, trusts_undos: true })
   for line in log.split('\n') {
     event = (recording.read_event(line, Meaning {}) catch _ { return }) else continue
     entries = filter.follow(0, event) catch _ { return }

@@ -84,6 +84,10 @@ pub fn Level.undo(edit self, line: Int, cells: Changes?) {
 
   claim identical(@entries, old @entries) and @is_caught_up()
 
+  if cells is none and @trimmer.is_undo_unclear() and not @trimmer.limits.trusts_undos {
+    fail Problem.unclear_undo
+  }
+
   is_as_logged = cells.map(logged => @trimmer.is_undo(logged)) else true
   @trimmer.undo(line) catch UndoTooDeep(_) { fail Problem.undo_too_deep }
   if not is_as_logged { fail Problem.wrong_undo }

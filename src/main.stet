@@ -13,6 +13,7 @@ data Options {
   file: cli.FileOrDash?,       // the recording, or else standard input
   window: MoveLimit = 10_000,  // cut round trips of up to N moves
   undo_depth: MoveLimit?,      // let the latest N moves be undone (default: the window)
+  trust_undos: Bool,           // follow an undo without cells even if it's unclear
   ignore_cell: List<Text>,     // cells with names like this are decoration
   ignore_piece: List<Text>,    // pieces like this are decoration
   distinct: List<Text>,        // pieces like this aren't interchangeable, and keep their numbers
@@ -29,7 +30,7 @@ Options is cli.Cli {
 }
 
 fn Options.limits(self) -> Limits {
-  Limits { window: @window, undo_depth: @undo_depth else @window }
+  Limits { window: @window, undo_depth: @undo_depth else @window, trusts_undos: @trust_undos }
 }
 
 fn Options.meaning(self) -> Meaning {
@@ -49,6 +50,7 @@ fn trim(options: Options, print: fn([u8]) fails io.Error) {
   claim before Filter.new(limits) {
     limits.window == options.window
       and limits.undo_depth == (options.undo_depth else options.window)
+      and limits.trusts_undos == options.trust_undos
   }
 
   // Each event that's read is followed, and all that the filter returns is written, once.

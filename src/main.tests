@@ -104,6 +104,8 @@ fn refused(written: Str, line: Int, reason: Str) -> CommandResult {
   }
 }
 
+const undo_too_deep = "this undo goes back too far to follow, so use a larger --undo-depth"
+
 test "a recording that can't be followed is refused, and its replay has no end line"
     with scenarios {
   deep = lines([start, step(1), step(2), undo, undo])
@@ -114,11 +116,7 @@ test "a recording that can't be followed is refused, and its replay has no end l
       == refused(lines([start]), 2, `"cells": is needed`)
     expect run_command("", input: start.replace("0", "\{}"))
       == refused("", 1, `"cells.at": must be a piece: a string, a number, true or false`)
-    expect run_command("-w 1", input: deep) == refused(
-      lines([start]),
-      5,
-      "this undo goes back too far to follow, so use a larger --undo-depth",
-    )
+    expect run_command("-w 1", input: deep) == refused(lines([start]), 5, undo_too_deep)
     expect run_command("-w 1 --undo-depth 2", input: deep).exit_code == 0
   })
 }
@@ -180,6 +178,43 @@ test "an undo without cells is refused when it reaches back to a restart" with s
       stdout: "Level hall\nStopped at line 6.\n",
       stderr: "trim-wandering: line 6: {unclear_undo}\n",
     }
+  })
+}
+
+test "--trust-undos follows both kinds of unclear undo" with scenarios {
+  input = lines([start, step(5), restart, undo, step(1), bump, undo])
+  replay = """
+    Level hall
+        ~ lines 2-4: cut 1 move (1 undo, 1 restart) around at
+      go
+        ~ lines 6-7: cut 1 move (1 undo)
+    Kept 1 of 3 moves.
+
+    """
+  with_tool(() => {
+    expect run_command("--text --trust-undos", input: input) == CommandResult { stdout: replay }
+  })
+}
+
+test "any other undo means the same with --trust-undos and without" with scenarios {
+  flag = each("", "--trust-undos")
+  idle_undo = with_cells(undo, `{}`)
+  input = lines([start, restart, idle_undo, start, undo, step(1), bump, step(2), undo, idle_undo])
+  replay = """
+    Level hall
+        ~ lines 2-3: cut 0 moves (1 undo, 1 restart)
+    Kept 0 of 0 moves.
+    Level hall
+        ~ line 5: cut 0 moves (1 undo)
+      go
+        ~ lines 7-10: cut 2 moves (2 undos) around at
+    Kept 1 of 3 moves.
+
+    """
+  deep = lines([start, restart, bump, step(1), undo, undo])
+  with_tool(() => {
+    expect run_command("--text {flag}", input: input) == CommandResult { stdout: replay }
+    expect run_command("-w 1 {flag}", input: deep) == refused(lines([start]), 6, undo_too_deep)
   })
 }
 

@@ -12,8 +12,8 @@ import ./window { Window }
 pub type MoveLimit = Int where it >= 1
 
 pub data Limits {
-  window: MoveLimit,      // The longest round trip that's cut.
-  undo_depth: MoveLimit,  // How many of the latest moves can be undone.
+  window: MoveLimit,           // The longest round trip that's cut.
+  undo_depth: MoveLimit,       // How many of the latest moves can be undone.
   trusts_undos: Bool = false,  // Whether an unclear undo is followed.
 }
 
@@ -24,6 +24,7 @@ pub type Trimmer {
   pub readonly start: Board,
   pub readonly history: Trail,
   pub readonly window: Window,
+  has_restarted: Bool = false,
 
   // Whether any move has left each stage since the start or the latest restart.
   pub readonly has_left_history: Bool = false,
@@ -37,6 +38,7 @@ pub type Trimmer {
   claim @game.start.is_on(@start) and @game.now.is_on(@history.end)
   claim @history.moves.size <= @game.attempt_size
   claim @has_left_history == (@history.moves.size < @game.attempt_size)
+  claim @has_restarted == @game.has_restarted
   claim are_latest(@history.moves, @game.moves)
   claim @uncut.is_ordered_below(@game.moves.size - @history.moves.size)
   claim are_latest_selected(@window.trail.moves, @game.moves, @uncut.indexes)
@@ -124,6 +126,18 @@ pub fn Trimmer.undo(edit self, line: Int) {
   @history.note(Detour.of_undo(line))
 }
 
+// Whether games differ in what an undo would do now. One that's too deep to follow doesn't count.
+pub fn Trimmer.is_undo_unclear(self) -> Bool {
+  spec is_too_deep = @history.moves.size == 0 and @game.attempt_size > 0
+  claim result == (@game.is_undo_unclear() and not is_too_deep)
+
+  if @history.moves.last() is some(move) {
+    move.reverse_changes.is_empty()
+  } else {
+    @has_restarted and not @has_left_history
+  }
+}
+
 // Whether `logged` is what an undo would do to the board now.
 pub fn Trimmer.is_undo(self, logged: Changes) -> Bool {
   claim result == leads_to(@played(), logged, @after_undo())
@@ -162,6 +176,7 @@ pub fn Trimmer.restart(edit self, line: Int) -> Bool {
     start: copy @start,
     history: Trail(@start),
     window: Window(@start),
+    has_restarted: true,
     game: proof_only(@game.after_restart()),
     uncut: proof_only(Selection { indexes: @given() }),
   }

@@ -55,10 +55,15 @@ def record(line_count):
     return "".join(json.dumps(event) + "\n" for event in events), states
 
 
+def trim(recording, *options):
+    command = [os.environ["PROGRAM"], "--ignore-cell", "clock", *options]
+    return subprocess.run(command, input=recording, capture_output=True, text=True)
+
+
 def check(recording, states, window):
     """Returns the positions that the replay passes through."""
-    command = [os.environ["PROGRAM"], "--ignore-cell", "clock", "--window", str(window)]
-    run = subprocess.run(command, input=recording, capture_output=True, text=True, check=True)
+    run = trim(recording, "--trust-undos", "--window", str(window))
+    assert run.returncode == 0, run.stderr
     state, visited, accounted = START, [position(START)], 0
     for entry in map(json.loads, run.stdout.splitlines()):
         if entry["type"] == "move":
@@ -76,7 +81,22 @@ def check(recording, states, window):
     return visited
 
 
+def check_undone_bumps(recording, states):
+    """They're the only undos here that are unclear, so they're all that needs cells."""
+    lines = recording.splitlines()
+    unclear = [n for n, line in enumerate(lines) if "undo" in line and states[n] == states[n - 1]]
+    run = trim(recording)
+    assert run.returncode == 1
+    assert run.stdout.endswith('{"type":"error","line":%d}\n' % (unclear[0] + 1))
+
+    for n in unclear:
+        lines[n] = '{"type":"undo","cells":{}}'
+    run = trim("\n".join(lines))
+    assert run.returncode == 0 and run.stdout == trim(recording, "--trust-undos").stdout
+
+
 recording, states = record(200_000)
+check_undone_bumps(recording, states)
 check(recording, states, window=50)
 check(recording, states, window=10_000)
 visited = check(recording, states, window=200_000)
