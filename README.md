@@ -96,12 +96,13 @@ Of the command:
 - If the exit code is 1, the last entry that was handed over for printing is an error with the refused line's number.
 - The two limits, and whether undos are trusted, are as the options gave them.
 - A run that succeeds has followed every event that it read, ended the last level, and handed each entry over for printing.
+- Each line is read with all the patterns that the options gave. A cell or a piece is judged to be decoration, and a piece keeps its number, just when one of them says so.
 - Dropping a piece's number removes nothing but a `#` and digits from its end.
 - A piece that a `--distinct` pattern matches never counts as another piece.
 
 These are only tested:
 
-- Reading every line of the input, parsing it, choosing what's decoration, and printing an entry as JSON or text.
+- Reading every line of the input, parsing it, parsing the options, and printing an entry as JSON or text.
 - Which note a cut move is counted in, and a note's other fields.
 - Rule 4 of NOTES.md as it's worded, on whole replays. The proofs above cover its steps, one at a time.
 - Memory in bytes. test/memory.py compares short recordings with long ones, and lean lines with padded ones.

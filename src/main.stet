@@ -53,6 +53,13 @@ fn trim(options: Options, print: fn([u8]) fails io.Error) {
       and limits.trusts_undos == options.trust_undos
   }
 
+  // Each line is read with all the patterns that were given.
+  claim before recording.read_event(_, meant) {
+    meant.ignored_cells == options.ignore_cell
+      and meant.ignored_pieces == options.ignore_piece
+      and meant.distinct_pieces == options.distinct
+  }
+
   // Each event that's read is followed, and all that the filter returns is written, once.
   claim if succeeds {
     after recording.read_event(_, _) returned some(event) { Filter.follow(event: event) returned _ }

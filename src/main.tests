@@ -71,6 +71,32 @@ test "trading one key for another is kept, however --distinct names the keys" wi
   })
 }
 
+test "a pattern counts wherever it comes among an option's others" with scenarios {
+  input = lines([
+    `{"type":"start","level":"vault","cells":{"a":"gem#1","b":"gem#2","c":"key#1","d":"key#2"}}`,
+    `{"type":"move","move":"swap gems","cells":{"a":"gem#2","b":"gem#1"}}`,
+    `{"type":"move","move":"swap keys","cells":{"c":"key#2","d":"key#1"}}`,
+    `{"type":"move","move":"wait","cells":{"steps":3,"fx:1":"glow","e":"dust","f":"spark"}}`,
+  ])
+  replay = """
+    Level vault
+      swap gems
+      swap keys
+        ~ line 4: cut 1 move
+    Kept 2 of 3 moves.
+
+    """
+  unused = List
+    .filled_by(each(0, 100), n => "--distinct x{n} --ignore-cell x{n} --ignore-piece x{n}")
+    .join(" ")
+  first = "--distinct key --ignore-cell steps --ignore-piece dust"
+  second = "--distinct gem --ignore-cell fx:* --ignore-piece spark"
+  options = each("{first} {unused} {second}", "{unused} {second} {first} {unused}")
+  with_tool(() => {
+    expect run_command("--text {options}", input: input) == CommandResult { stdout: replay }
+  })
+}
+
 test "a replay's start line lists only the cells that aren't empty" with scenarios {
   input = start.replace("0", `0,"a":"dust","b":null,"c":[]`)
   with_tool(() => {

@@ -9,10 +9,25 @@ pub data Meaning {
   distinct_pieces: List<Text> = [],
 }
 
-pub fn Meaning.has_cell(self, cell: Str) -> Bool { not matches_any(@ignored_cells, cell) }
+spec fn is_named(patterns: [Text], name: Str) -> Bool {
+  any pattern in patterns { glob.matches_wildcard(pattern, name) }
+}
+
+pub fn Meaning.has_cell(self, cell: Str) -> Bool {
+  claim result != is_named(@ignored_cells, cell)
+
+  not matches_any(@ignored_cells, cell)
+}
 
 // Returns what the piece counts as, or none if it's decoration.
 pub fn Meaning.of_piece(self, piece: Str) -> Str? {
+  claim (result is none) == is_named(@ignored_pieces, kind_of(piece))
+  spec keeps_number =
+    is_named(@distinct_pieces, piece) or is_named(@distinct_pieces, kind_of(piece))
+  claim if result is some(meant) {
+    meant == if keeps_number { piece } else { kind_of(piece) }
+  }
+
   kind = kind_of(piece)
   if matches_any(@ignored_pieces, kind) { return none }
 
