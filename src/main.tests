@@ -97,6 +97,18 @@ test "a pattern counts wherever it comes among an option's others" with scenario
   })
 }
 
+test "a walk to fetch a fourth key is kept" with scenarios {
+  input = lines([
+    `{"type":"start","level":"keys","cells":{"at":0,"bag":["key#1","key#2","key#3"]}}`,
+    `{"type":"move","move":"right","cells":{"at":1,"bag":["key#1","key#2","key#3","key#4"]}}`,
+    `{"type":"move","move":"left","cells":{"at":0}}`,
+  ])
+  with_tool(() => {
+    expect run_command("--text", input: input)
+      == CommandResult { stdout: "Level keys\n  right\n  left\nKept 2 of 2 moves.\n" }
+  })
+}
+
 test "a replay's start line lists only the cells that aren't empty" with scenarios {
   input = start.replace("0", `0,"a":"dust","b":null,"c":[]`)
   with_tool(() => {

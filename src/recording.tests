@@ -28,6 +28,32 @@ test "decoration and the numbers on pieces are left out" {
   expect event_of(`{"type":"move","move":1,"cells":{"camera":{"x":1}}}`) == :move("1", Map())
 }
 
+table Piece | logged: Str | meant: Str? {
+  dust      | `"dust"`    | none
+  key       | `"key#1"`   | `"key"`
+  other_key | `"key#2"`   | `"key"`
+  unnamed   | `""`        | `""`
+  zero      | `0`         | `0`
+  off       | `false`     | `false`
+}
+
+fn check_pieces(pieces: [Piece]) {
+  meant = pieces.filter_map(piece => piece.meant)
+  expect contents_of("[{pieces.map(piece => piece.logged).join(",")}]") == match meant.size {
+    0 => "null"
+    1 => "{meant[0]}"
+    else => "[{meant.join(",")}]"
+  }
+}
+
+test "a list keeps each of its meaningful pieces, in order" (pieces: List<Piece>) {
+  check_pieces(pieces)
+}
+
+test "a piece counts however many come before it" {
+  check_pieces(List.filled(each(3, 2000), each(Piece.all)) + [Piece.key])
+}
+
 test "different contents stay different" {
   contents = ["null", `"null"`, `""`, "0", `"0"`, "false", `["a","b"]`, `["b","a"]`, `"a\",\"b"`]
   expect Set.of(contents.map(logged => contents_of(logged))).size == contents.size
