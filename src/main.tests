@@ -109,6 +109,18 @@ test "a walk to fetch a fourth key is kept" with scenarios {
   })
 }
 
+test "a move that logs a whole 80 by 80 board is read to its end" with scenarios {
+  empty_cells = List.filled_by(80 * 80 - 1, n => "\"{n % 80},{n / 80}\":null,").join("")
+  input = lines([
+    `{"type":"start","level":"field","cells":{"78,79":"player"}}`,
+    `{"type":"move","move":"right","cells":{` + empty_cells + `"79,79":"player"}}`,
+  ])
+  with_tool(() => {
+    expect run_command("--text", input: input)
+      == CommandResult { stdout: "Level field\n  right\nKept 1 of 1 move.\n" }
+  })
+}
+
 test "a replay's start line lists only the cells that aren't empty" with scenarios {
   input = start.replace("0", `0,"a":"dust","b":null,"c":[]`)
   with_tool(() => {

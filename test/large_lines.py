@@ -37,3 +37,21 @@ CONTENTS = {
 for name, (before, after) in CONTENTS.items():
     replay = [start({"bag": before}), move({"bag": after}, line=2), end(1, 1)]
     assert trim([start({"bag": before}), move({"bag": after})]) == (0, replay), name
+
+# A long field of any other kind.
+first = {**start({LONG + "a": 1}), "level": LONG}
+moved = move({LONG + "b": 1}, move=LONG)
+assert trim([first, {"picture": LONG, **moved}]) == (0, [first, {**moved, "line": 2}, end(1, 1)])
+
+# A whole board on each kind of line that has cells.
+floor = {"%d,%d" % divmod(n, 400): "floor" for n in range(400 * 400)}
+corner = {"399,399": "player"}
+board = {**floor, **corner}
+played = [start(floor), move(board)]
+assert trim(played) == (0, [start(floor), move(corner, line=2), end(1, 1)])
+
+for kind in ["undo", "restart"]:
+    code, replay = trim([*played, {"type": kind, "cells": floor}])
+    assert (code, replay[-1]) == (0, end(1, 0)), kind
+    code, replay = trim([*played, {"type": kind, "cells": board}])
+    assert (code, replay[-1]) == (1, {"type": "error", "line": 3}), kind
