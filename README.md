@@ -73,7 +73,7 @@ What's written can't be cut any more:
 - An undo that goes deeper than `--undo-depth` stops the run.
 
 ## What's proved, and what's tested
-The proofs begin with the events that were read, with just their meaningful cells, and end with the entries that are handed over for printing. src/game.stet defines what a move, an undo and a restart mean, and `is_replay_of` in src/viewer.stet what a true replay is. These hold for any events and limits, as long as the program doesn't crash or run out of memory.
+Apart from those of reading, the proofs begin with the events that were read, with just their meaningful cells, and end with the entries that are handed over for printing. src/game.stet defines what a move, an undo and a restart mean, and `is_replay_of` in src/viewer.stet what a true replay is. These hold for any events and limits, as long as the program doesn't crash or run out of memory.
 
 Of each level's finished replay, as someone would see it who followed its entries, late restarts included:
 
@@ -96,13 +96,19 @@ Of the command:
 - If the exit code is 1, the last entry that was handed over for printing is an error with the refused line's number.
 - The two limits, and whether undos are trusted, are as the options gave them.
 - A run that succeeds has followed every event that it read, ended the last level, and handed each entry over for printing.
-- Each line is read with all the patterns that the options gave. A cell or a piece is judged to be decoration, and a piece keeps its number, just when one of them says so.
+
+Of reading:
+
+- Each line that the input gives is passed whole to the parser, with all the patterns that the options gave. It's skipped only if it's blank or a note.
+- No meaningful cell that a move, an undo or a restart lists is left out of its event.
+- A cell or a piece is judged to be decoration, and a piece keeps its number, just when one of that option's patterns says so.
 - Dropping a piece's number removes nothing but a `#` and digits from its end.
 - A piece that a `--distinct` pattern matches never counts as another piece.
 
 These are only tested:
 
-- Reading every line of the input, parsing it, parsing the options, and printing an entry as JSON or text.
+- Parsing the options, splitting the input into lines, and printing an entry as JSON or text.
+- The rest of parsing a line, including that a start keeps all its cells, and that a cell keeps all its meaningful pieces and nothing else. test/large_lines.py tries 160,000 cells, 300,000 pieces and names of 5 MB.
 - Which note a cut move is counted in, and a note's other fields.
 - Rule 4 of NOTES.md as it's worded, on whole replays. The proofs above cover its steps, one at a time.
 - Memory in bytes. test/memory.py compares short recordings with long ones, and lean lines with padded ones.

@@ -92,6 +92,9 @@ fn trim(options: Options, print: fn([u8]) fails io.Error) {
   meant = options.meaning()
   var filter = Filter(options.limits()), line = 0
   io.reader_or_stdin(options.file?.path()).each_line(bytes => {
+    // Each line is parsed whole.
+    claim recording.read_event(bytes) called
+
     line += 1
     event = recording.read_event(bytes, meant) catch e {
       fail BadLine { line, reason: system.unquoted_line(e.public_message()) }

@@ -12,11 +12,41 @@ pub type Event =
   | restart(cells: Changes?)
   | end
 
+// Whether `changes` names each meaningful cell that's logged in `cells`.
+spec fn has_every_cell(changes: Changes, cells: json.Members, meaning: Meaning) -> Bool {
+  has_first_cells(changes, cells, cells.remaining_offsets().size, meaning)
+}
+
+spec fn has_first_cells(
+  changes: Changes,
+  cells: json.Members,
+  count: Int,
+  meaning: Meaning,
+) -> Bool {
+  every i in 0..count {
+    if meaning.has_cell(cells.nth(i).name) { changes.has(cells.nth(i).name) }
+  }
+}
+
 // Returns none for a line that has no event.
 pub fn read_event(line: [u8], meaning: Meaning) -> Event? {
   // A level's first cells go into the replay as they are, where none may be empty.
   claim if succeeds and result is some(:start(_, cells)) {
     every _, contents in cells { contents != board.empty }
+  }
+
+  // However long a line is, it's skipped only if it's blank or a note, and no change is left out.
+  claim if succeeds and result is none {
+    line.trim().is_empty() or json.parse(line).at("type").text() == "note"
+  }
+
+  claim if succeeds
+      and result is some(:move(_, cells) | :undo(some(cells)) | :restart(some(cells))) {
+    has_every_cell(cells, json.parse(line).at("cells").entries(), meaning)
+  }
+
+  claim if succeeds and result is some(:undo(cells) | :restart(cells)) {
+    (cells is not none) == json.parse(line).at("cells").has_value()
   }
 
   if line.trim().is_empty() { return none }
@@ -45,8 +75,19 @@ fn read_label(label: Node) -> Text {
 }
 
 fn read_cells(cells: Node, meaning: Meaning) -> Changes {
+  claim if succeeds and cells.is_parsed() { has_every_cell(result, cells.entries(), meaning) }
+
+  logged = cells.entries()
   var changes = Changes()
-  for cell in cells.entries() {
+  for index, cell in logged {
+    invariant if cells.is_parsed() {
+      _rest.is_parsed()
+        and _rest.document_text() == logged.document_text()
+        and index <= logged.remaining_offsets().size
+        and _rest.remaining_offsets() == logged.remaining_offsets()[index..]
+        and has_first_cells(changes, logged, index, meaning)
+    }
+
     if meaning.has_cell(cell.name) { changes[cell.name] = read_contents(cell.value, meaning) }
   }
 
