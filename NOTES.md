@@ -1,7 +1,7 @@
 # Notes
 
 ## Open questions
-None.
+- **Should a failed read get an `error` line too?** Taken as no, since it exits with 2 and no line was refused. So if reading fails just after an `end` line, only the exit code and the message show that later levels are missing.
 
 ## Rules that must always hold
 1. My replay ends in the position that the playtest ended in.
@@ -17,6 +17,7 @@ None.
 - A restart can't be undone. A game that allows it should log the restart as an ordinary move.
 - An undo takes back the latest logged move, even a bump that changed nothing.
 - An undo with nothing to take back does nothing, and is counted in a note, unless it's refused as unclear.
+- An undo whose `cells` lists only decoration still has `cells`, so it isn't unclear.
 - An undo that's too deep is reported as that, even if the move that it would take back was a bump.
 - A restart that comes too late to cut stays in the replay, and an undo that's too deep stops the run.
 - Digits after a `#` are a piece's number, and only count if `--distinct` names the piece.
