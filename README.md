@@ -101,14 +101,15 @@ Of reading:
 
 - Each line that the input gives is passed whole to the parser, with all the patterns that the options gave. It's skipped only if it's blank or a note.
 - No meaningful cell that a move, an undo or a restart lists is left out of its event.
-- A cell or a piece is judged to be decoration, and a piece keeps its number, just when one of that option's patterns says so.
+- A cell or a piece is judged to be decoration just when one of its option's patterns matches it. Any other piece keeps its number if a `--distinct` pattern matches it.
 - Dropping a piece's number removes nothing but a `#` and digits from its end.
 - A piece that a `--distinct` pattern matches never counts as another piece.
 
 These are only tested:
 
 - Parsing the options, splitting the input into lines, and printing an entry as JSON or text.
-- The rest of parsing a line, including that a start keeps all its cells, and that a cell keeps all its meaningful pieces and nothing else. test/large_lines.py tries 160,000 cells, 300,000 pieces and names of 5 MB.
+- The rest of parsing a line, including finding a piece's number, that a start keeps all its cells, and that a cell keeps all its meaningful pieces and nothing else. test/large_lines.py tries 160,000 cells, 300,000 pieces and names of 5 MB.
+- That a refusal's exit code is 1, and not some other failure's.
 - Which note a cut move is counted in, and a note's other fields.
 - Rule 4 of NOTES.md as it's worded, on whole replays. The proofs above cover its steps, one at a time.
 - Memory in bytes. test/memory.py compares short recordings with long ones, and lean lines with padded ones.
