@@ -1,7 +1,7 @@
 # Notes
 
 ## Open questions
-- **Should a failed read get an `error` line too?** Taken as no, since it exits with 2 and no line was refused. So if reading fails just after an `end` line, only the exit code and the message show that later levels are missing.
+None.
 
 ## Rules that must always hold
 1. My replay ends in the position that the playtest ended in.
@@ -9,9 +9,12 @@
 3. A stretch is cut as a round trip only if every meaningful cell is back as it was, switches and carried items included.
 4. No undone move is left in my replay, and no move that began a round trip that fits in the window. A round trip fits unless one of its moves was made while `--window` of its earlier moves were still uncut. Undone moves don't count. So one of up to `--window` moves always fits.
 5. Every move that the player made is in the replay or counted in one note.
-6. However long the recording is, only a bounded number of moves is held back, and memory stays under a ceiling that its length doesn't raise.
+6. Without `--best`, however long the recording is, only a bounded number of moves is held back, and memory stays under a ceiling that its length doesn't raise. With it, memory may grow with the puzzles, their cells, their hints and the replay in progress, but not with the number of plays.
 7. A recording that can't be followed is refused, and never gives a replay that looks complete.
 8. Unless I give `--trust-undos`, an unclear undo is refused. README.md says which those are. The flag changes nothing else.
+9. A hint is one tester's own true replay, which starts in its puzzle's position and ends solved. No solved play of that puzzle ranks above it.
+10. With `--best`, every play, and each of its moves, is counted in exactly one summary.
+11. With `--best`, nothing goes to standard output until every file has been read, apart from the `error` line of a refused run.
 
 ## Other rules
 - A restart can't be undone. A game that allows it should log the restart as an ordinary move.
@@ -30,7 +33,8 @@
 - A restart that stays in the replay comes before the note that covers it, and isn't counted in `after` or `kept`.
 - Numbers are compared as they're written, so `1` and `1.0` differ. Piece patterns only match strings.
 - A piece that matches both `--ignore-piece` and `--distinct` is decoration.
-- Blank lines and `note` lines are skipped, so a replay can be read as a recording.
+- Blank lines, `note` lines and `puzzle` lines are skipped, so a replay or the output of `--best` can be read as a recording.
 - A damaged line stops the run, even if it's the last. What has been written by then stays, and the moves still held aren't written.
+- A failed read never gets an `error` line. Without `--best`, only the exit code and the message may show that later levels are missing.
 - If a refused run can't write its `error` line, it exits as for any failed write, and not with 1.
 - A line that repeats a name, or has half of a surrogate pair, counts as damaged.
