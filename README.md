@@ -99,7 +99,7 @@ Of the command:
 
 Of reading:
 
-- Each line that the input gives is passed whole to the parser, with all the patterns that the options gave. It's skipped only if it's blank or a note.
+- Each line that the input gives is passed whole to the parser, with all the patterns that the options gave. It's skipped only if it's blank, a note or a `puzzle` line.
 - No meaningful cell that a move, an undo or a restart lists is left out of its event.
 - A cell or a piece is judged to be decoration just when one of its option's patterns matches it. Any other piece keeps its number if a `--distinct` pattern matches it.
 - Dropping a piece's number removes nothing but a `#` and digits from its end.

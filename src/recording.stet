@@ -35,9 +35,10 @@ pub fn read_event(line: [u8], meaning: Meaning) -> Event? {
     every _, contents in cells { contents != board.empty }
   }
 
-  // However long a line is, it's skipped only if it's blank or a note, and no change is left out.
+  // However long a line is, it's skipped only if it's blank, a note or a puzzle's summary, and no
+  // change is left out.
   claim if succeeds and result is none {
-    line.trim().is_empty() or json.parse(line).at("type").text() == "note"
+    line.trim().is_empty() or json.parse(line).at("type").text() is "note" | "puzzle"
   }
 
   claim if succeeds
@@ -64,8 +65,8 @@ pub fn read_event(line: [u8], meaning: Meaning) -> Event? {
     "undo" => :undo(read_optional_cells(record.at("cells"), meaning))
     "restart" => :restart(read_optional_cells(record.at("cells"), meaning))
     "end" => :end
-    "note" => none  // So that a replay can be read as a recording.
-    else => fail kind.error("must be start, move, undo, restart, end or note")
+    "note" | "puzzle" => none  // So that the output can be read as a recording.
+    else => fail kind.error("must be start, move, undo, restart, end, note or puzzle")
   }
 }
 
