@@ -45,7 +45,7 @@ pub fn Entry.json(self) -> Text {
   record.finish()
 }
 
-fn typed(kind: Str) -> json.Writer { json.object().text("type", kind) }
+pub fn typed(kind: Str) -> json.Writer { json.object().text("type", kind) }
 
 fn cells_json(cells: Changes) -> Text {
   members = cells.map((cell, contents) => "{json.quote(cell)}:{contents}")
@@ -65,7 +65,7 @@ pub fn Entry.text(self) -> Text {
   })
 }
 
-fn label(given: Str) -> Text { json.unquote(given) else given }
+pub fn label(given: Str) -> Text { json.unquote(given) else given }
 
 fn Note.text(self) -> Text {
   [first, last] = @lines
