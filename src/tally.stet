@@ -29,8 +29,9 @@ pub fn Tally.busiest(self, count: Size) -> List<Text> {
   ranked(@times_changed).first_items(count).map(entry => copy entry.key)
 }
 
-fn ranked(times_changed: Map<Text, Int>) -> List<MapEntry<Text, Int>> {
-  var entries = times_changed.entry_list()
+// The largest counts come first, with ties in order of name.
+pub fn ranked(counts: Map<Text, Int>) -> List<MapEntry<Text, Int>> {
+  var entries = counts.entry_list()
   entries.sort_by(entry => (-entry.value, entry.key[..]))
   entries
 }
