@@ -43,7 +43,8 @@ spec fn is_all_followed() -> Bool {
   recording.read_event never failed and Filter.follow never failed
 }
 
-fn trim(options: Options, print: fn([u8]) fails io.Error) {
+// Trims one recording. As entries come due, `receive` gets them and the latest line's number.
+fn trim(file: cli.FileOrDash?, options: Options, receive: fn([Entry], Int) fails io.Error) {
   // One filter sees the whole recording, with the limits that were asked for. A second filter, or
   // an extra finish, could drop the moves that were being held.
   claim Filter.new.calls.size <= 1 and Filter.finish.calls.size <= 1
@@ -60,7 +61,7 @@ fn trim(options: Options, print: fn([u8]) fails io.Error) {
       and meant.distinct_pieces == options.distinct
   }
 
-  // Each event that's read is followed, and all that the filter returns is written, once.
+  // Each event that's read is followed, and all that the filter returns is handed over, once.
   claim if succeeds {
     after recording.read_event(_, _) returned some(event) { Filter.follow(event: event) returned _ }
   }
@@ -72,26 +73,26 @@ fn trim(options: Options, print: fn([u8]) fails io.Error) {
   }
 
   claim if succeeds {
-    after Filter.follow(_, _, _) returned entries { write_all(entries) returned _ }
+    after Filter.follow(_, _, _) returned entries { hand_over(entries) returned _ }
   }
 
-  claim if succeeds { write_all.calls.size == Filter.follow.calls.size + 1 }
+  claim if succeeds { hand_over.calls.size == Filter.follow.calls.size + 1 }
   claim if succeeds {
-    last Filter.finish returned entries and last write_all(entries) returned _
+    last Filter.finish returned entries and last hand_over(entries) returned _
   }
 
-  claim never uses write except [write_all]
+  claim before hand_over(_, line_number, _) { line_number == recording.read_event.calls.size }
 
-  // A line that can't be followed fails the run, and no more of the replay is written after it.
+  // A line that can't be followed fails the run, and no more of the replay is handed over.
   claim if succeeds { is_all_followed() }
-  claim before write(_, _, _) { is_all_followed() }
+  claim before hand_over(_, _, _) { is_all_followed() }
   claim if fails BadLine(bad) {
     not is_all_followed() and bad.line == recording.read_event.calls.size
   }
 
   meant = options.meaning()
   var filter = Filter(options.limits()), line = 0
-  io.reader_or_stdin(options.file?.path()).each_line(bytes => {
+  io.reader_or_stdin(file?.path()).each_line(bytes => {
     // Each line is parsed whole.
     claim recording.read_event(bytes) called
 
@@ -104,10 +105,42 @@ fn trim(options: Options, print: fn([u8]) fails io.Error) {
       fail BadLine { line, reason: problem.message }
     }
 
-    write_all(entries, options, print)
+    hand_over(entries, line, receive)
   })
 
-  write_all(filter.finish(), options, print)
+  hand_over(filter.finish(), line, receive)
+}
+
+fn hand_over(entries: [Entry], line: Int, receive: fn([Entry], Int) fails io.Error) {
+  if entries.has(:restart(line)) {
+    Log.line(
+      "trim-wandering: line {line}: this restart came too late to cut, so use a larger --window"
+    )
+  }
+
+  receive(entries, line)
+}
+
+// Writes one recording's replay as it goes.
+fn write_replay(file: cli.FileOrDash?, options: Options, print: fn([u8]) fails io.Error) {
+  claim trim.calls.size <= 1
+  claim before trim(_, given, _) { identical(given, options) }
+  claim if succeeds { trim returned _ }
+
+  // All that the filter returns is written, once, and nothing after a line that can't be followed.
+  claim if succeeds {
+    after Filter.follow(_, _, _) returned entries { write_all(entries) returned _ }
+  }
+
+  claim if succeeds { write_all.calls.size == Filter.follow.calls.size + 1 }
+  claim if succeeds {
+    last Filter.finish returned entries and last write_all(entries) returned _
+  }
+
+  claim never uses write except [write_all]
+  claim before write(_, _, _) { is_all_followed() }
+
+  trim(file, options, (entries, _) => write_all(entries, options, print))
 }
 
 fn write_all(entries: [Entry], options: Options, print: fn([u8]) fails io.Error) {
@@ -118,12 +151,6 @@ fn write_all(entries: [Entry], options: Options, print: fn([u8]) fails io.Error)
 }
 
 fn write(entry: Entry, options: Options, print: fn([u8]) fails io.Error) {
-  if entry is :restart(line) {
-    Log.line(
-      "trim-wandering: line {line}: this restart came too late to cut, so use a larger --window"
-    )
-  }
-
   print("{if options.text { entry.text() } else { entry.json() }}\n")
 }
 
@@ -148,7 +175,7 @@ fn main() -> u8 {
   }
 
   options = cli.read<Options>("trim-wandering") catch e { return cli.report(e) }
-  io.with_stdout(print => trim(options, print)) catch e {
+  io.with_stdout(print => write_replay(options.file, options, print)) catch e {
     return match e {
       BadLine(bad) => refuse(bad, options)
       io.Error(reason) => io.report(2, "trim-wandering: {reason}")
