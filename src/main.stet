@@ -1,27 +1,38 @@
-// The command: reads a recording line by line, and writes the replay as it goes.
+// The command: reads recordings line by line, and writes one's replay as it goes, or else each
+// puzzle's best hint at the end.
 import cli
 import io
 import system
 import ./filter { Filter }
 import ./meaning { Meaning }
+import ./puzzle { Puzzle }
 import ./recording
 import ./replay { Entry }
+import ./round { Round }
 import ./trimmer { Limits, MoveLimit }
 
 // Cuts undone moves and round trips out of a playtest recording, and prints the shorter replay.
 data Options {
-  file: cli.FileOrDash?,       // the recording, or else standard input
-  window: MoveLimit = 10_000,  // cut round trips of up to N moves
-  undo_depth: MoveLimit?,      // let the latest N moves be undone (default: the window)
-  trust_undos: Bool,           // follow an undo without cells even if it's unclear
-  ignore_cell: List<Text>,     // cells with names like this are decoration
-  ignore_piece: List<Text>,    // pieces like this are decoration
-  distinct: List<Text>,        // pieces like this aren't interchangeable, and keep their numbers
-  text: Bool,                  // print moves and notes for a person to read, and not JSON
+  files: List<cli.FileOrDash>,  // the recording, or several with --best, or else standard input
+  best: Text?,                  // summarize each puzzle, with its best play that leaves CELL true
+  window: MoveLimit = 10_000,   // cut round trips of up to N moves
+  undo_depth: MoveLimit?,       // let the latest N moves be undone (default: the window)
+  trust_undos: Bool,            // follow an undo without cells even if it's unclear
+  ignore_cell: List<Text>,      // cells with names like this are decoration
+  ignore_piece: List<Text>,     // pieces like this are decoration
+  distinct: List<Text>,         // pieces like this aren't interchangeable, and keep their numbers
+  text: Bool,                   // print moves and notes for a person to read, and not JSON
+}
+  where best is not none or files.size <= 1, "several files need --best",
+    not is_ignored(best, ignore_cell), "--best names a cell that --ignore-cell matches"
+
+fn is_ignored(cell: Text?, ignored_cells: List<Text>) -> Bool {
+  cell is some(name) and not (Meaning { ignored_cells }).has_cell(name)
 }
 
 Options is cli.Cli {
-  file as "FILE",
+  files as "FILE",
+  best as "--best CELL",
   window as "-w --window N",
   undo_depth as "--undo-depth N",
   ignore_cell as "--ignore-cell PATTERN",
@@ -37,7 +48,25 @@ fn Options.meaning(self) -> Meaning {
   Meaning { ignored_cells: @ignore_cell, ignored_pieces: @ignore_piece, distinct_pieces: @distinct }
 }
 
-data BadLine { line: Int, reason: LogLine }
+// The files to read. None stands for standard input.
+fn Options.recordings(self) -> List<cli.FileOrDash?> {
+  claim result.size == max(@files.size, 1)
+  claim every i in 0..result.size { identical(result[i], @files.get(i)) }
+
+  if @files.is_empty() { [none] } else { @files.map(file => some(file)) }
+}
+
+fn name_of(file: cli.FileOrDash?) -> Text {
+  if file is some(given) { given.text() } else { "-" }
+}
+
+// Only --best names the file.
+data BadLine { file: Text?, line: Int, reason: LogLine }
+
+fn log_at(file: Text?, line: Int, message: LogLine) {
+  prefix = if file is some(name) { "{name}: " } else { "" }
+  Log.line("trim-wandering: {system.unquoted_line(prefix)}line {line}: {message}")
+}
 
 spec fn is_all_followed() -> Bool {
   recording.read_event never failed and Filter.follow never failed
@@ -81,16 +110,21 @@ fn trim(file: cli.FileOrDash?, options: Options, receive: fn([Entry], Int) fails
     last Filter.finish returned entries and last hand_over(entries) returned _
   }
 
-  claim before hand_over(_, line_number, _) { line_number == recording.read_event.calls.size }
+  claim before hand_over(_, _, line_number, _) { line_number == recording.read_event.calls.size }
 
   // A line that can't be followed fails the run, and no more of the replay is handed over.
   claim if succeeds { is_all_followed() }
-  claim before hand_over(_, _, _) { is_all_followed() }
+  claim before hand_over(_, _, _, _) { is_all_followed() }
   claim if fails BadLine(bad) {
     not is_all_followed() and bad.line == recording.read_event.calls.size
   }
 
+  claim if fails BadLine(bad) {
+    if options.best is none { bad.file is none } else { bad.file == name_of(file) }
+  }
+
   meant = options.meaning()
+  name = if options.best is none { none } else { some(name_of(file)) }
   var filter = Filter(options.limits()), line = 0
   io.reader_or_stdin(file?.path()).each_line(bytes => {
     // Each line is parsed whole.
@@ -98,24 +132,22 @@ fn trim(file: cli.FileOrDash?, options: Options, receive: fn([Entry], Int) fails
 
     line += 1
     event = recording.read_event(bytes, meant) catch e {
-      fail BadLine { line, reason: system.unquoted_line(e.public_message()) }
+      fail BadLine { file: name, line, reason: system.unquoted_line(e.public_message()) }
     }
 
     entries = filter.follow(line, event else return) catch problem {
-      fail BadLine { line, reason: problem.message }
+      fail BadLine { file: name, line, reason: problem.message }
     }
 
-    hand_over(entries, line, receive)
+    hand_over(entries, name, line, receive)
   })
 
-  hand_over(filter.finish(), line, receive)
+  hand_over(filter.finish(), name, line, receive)
 }
 
-fn hand_over(entries: [Entry], line: Int, receive: fn([Entry], Int) fails io.Error) {
+fn hand_over(entries: [Entry], file: Text?, line: Int, receive: fn([Entry], Int) fails io.Error) {
   if entries.has(:restart(line)) {
-    Log.line(
-      "trim-wandering: line {line}: this restart came too late to cut, so use a larger --window"
-    )
+    log_at(file, line, "this restart came too late to cut, so use a larger --window")
   }
 
   receive(entries, line)
@@ -143,6 +175,65 @@ fn write_replay(file: cli.FileOrDash?, options: Options, print: fn([u8]) fails i
   trim(file, options, (entries, _) => write_all(entries, options, print))
 }
 
+fn read_round(goal: Text, options: Options) -> Round {
+  // Each file is trimmed once, in the order given, with all the options.
+  claim before trim(file, given, _) {
+    identical(file, options.files.get(trim.calls.size)) and identical(given, options)
+  }
+
+  claim if succeeds {
+    trim.calls.size == max(options.files.size, 1) and trim never failed
+  }
+
+  // One round gets all that the filters return, once.
+  claim if succeeds { Round.new.calls.size == 1 and result.goal == goal }
+  claim if succeeds {
+    after Filter.follow(_, _, _) returned entries { Round.add_all(entries: entries) returned _ }
+  }
+
+  claim if succeeds {
+    after Filter.finish(_) returned entries { Round.add_all(entries: entries) returned _ }
+  }
+
+  claim if succeeds {
+    Round.add_all.calls.size == Filter.follow.calls.size + Filter.finish.calls.size
+  }
+
+  var round = Round(goal)
+  for file in options.recordings() {
+    name = name_of(file)
+    trim(file, options, (entries, line) => round.add_all(entries, name, line))
+  }
+
+  round
+}
+
+fn write_puzzles(puzzles: [Puzzle], options: Options, print: fn([u8]) fails io.Error) {
+  claim before write_puzzle(puzzle, _, _) {
+    identical(puzzles.get(write_puzzle.calls.size), some(puzzle))
+  }
+
+  claim if succeeds {
+    write_puzzle.calls.size == puzzles.size and write_puzzle never failed
+  }
+
+  for puzzle in puzzles { write_puzzle(puzzle, options, print) }
+}
+
+fn write_puzzle(puzzle: Puzzle, options: Options, print: fn([u8]) fails io.Error) {
+  claim before write_all(entries, _, _) {
+    puzzle.hint is some(hint) and identical(entries, hint.entries)
+  }
+
+  claim if succeeds and puzzle.hint is not none {
+    write_all.calls.size == 1 and write_all returned _
+  }
+
+  summary = puzzle.summary()
+  print("{if options.text { summary.text() } else { summary.json() }}\n")
+  if puzzle.hint is some(hint) { write_all(hint.entries, options, print) }
+}
+
 fn write_all(entries: [Entry], options: Options, print: fn([u8]) fails io.Error) {
   claim before write(entry, _, _) { identical(entries.get(write.calls.size), some(entry)) }
   claim if succeeds { write.calls.size == entries.size and write never failed }
@@ -154,10 +245,29 @@ fn write(entry: Entry, options: Options, print: fn([u8]) fails io.Error) {
   print("{if options.text { entry.text() } else { entry.json() }}\n")
 }
 
+fn run(options: Options, print: fn([u8]) fails io.Error) {
+  // With --best, every file is read before anything is written.
+  claim if options.best is not none { write_replay never called }
+  claim before write_puzzles(puzzles, _, _) {
+    last read_round(goal, given) returned round
+      and goal == options.best
+      and identical(given, options)
+      and identical(puzzles, round.puzzles.list)
+  }
+
+  claim if succeeds { write_puzzles returned _ or write_replay returned _ }
+
+  if options.best is some(goal) {
+    write_puzzles(read_round(goal, options).puzzles.list, options, print)
+  } else {
+    write_replay(options.files.first(), options, print)
+  }
+}
+
 // Says why the run stopped, and marks its output as incomplete. Returns the exit code.
 fn refuse(bad: BadLine, options: Options) -> u8 {
-  Log.line("trim-wandering: line {bad.line}: {bad.reason}")
-  io.with_stdout(print => write(:error(bad.line), options, print)) catch reason {
+  log_at(bad.file, bad.line, bad.reason)
+  io.with_stdout(print => write(:error(bad.file, bad.line), options, print)) catch reason {
     return io.report(2, "trim-wandering: {reason}")
   }
 
@@ -170,12 +280,13 @@ fn main() -> u8 {
   // The output of a refused recording ends by saying so, and a failed write can't pass for that.
   claim if result == 1 {
     last write(entry) returned _
-      and entry is :error(line)
-      and line == recording.read_event.calls.size
+      and entry is :error(file, line)
+      and (file is not none or line == recording.read_event.calls.size)
+      and any trim failed BadLine(bad) { file == bad.file and line == bad.line }
   }
 
   options = cli.read<Options>("trim-wandering") catch e { return cli.report(e) }
-  io.with_stdout(print => write_replay(options.file, options, print)) catch e {
+  io.with_stdout(print => run(options, print)) catch e {
     return match e {
       BadLine(bad) => refuse(bad, options)
       io.Error(reason) => io.report(2, "trim-wandering: {reason}")

@@ -1,5 +1,5 @@
 // These tests run the real main on a simulated machine.
-import server/scenarios { CommandResult, run_command, start_command }
+import server/scenarios { CommandResult, run_command, start_command, write_file }
 
 const start = `{"type":"start","level":"hall","cells":{"at":0}}`
 const undo = `{"type":"undo"}`
@@ -362,5 +362,69 @@ test "a reader that goes away ends the tool with 141" with scenarios {
     process = start_command("in")
     process.close_output()
     expect process.wait_for_exit(1m) == 141
+  })
+}
+
+const win = `{"type":"move","move":"win","cells":{"won":true}}`
+
+fn record(file: Str, log: [Text]) { write_file(file, lines(log)) }
+
+test "--best prints a summary, and then the hint as its own file's replay has it" with scenarios {
+  with_tool(() => {
+    record("a", [start, step(1), step(2), win])
+    record("b", ["", start, step(1), undo, win])
+    summary = `{"type":"puzzle","level":"hall","version":1,"file":"./b","line":2,"plays":3,"solved":2,"played":5,"cut":1,"stuck":[{"cell":"at","moves":1}]}`
+    expect run_command("--best won a - ./b", input: start)
+      == CommandResult { stdout: "{summary}\n{run_command("b").stdout}" }
+    expect run_command("--best won", input: "") == CommandResult {}
+  })
+}
+
+test "with --best, a refused line leaves only an error line, which names its file" with scenarios {
+  reason = "line 2: a level has to begin with a start line"
+  with_tool(() => {
+    // The last level of one file doesn't carry over to the next.
+    record("a.jsonl", [start, win, `{"type":"end"}`, start, step(1)])
+    record("b.jsonl", ["", win])
+    expect run_command("--best won a.jsonl b.jsonl in missing") == CommandResult {
+      exit_code: 1,
+      stdout: lines([`{"type":"error","file":"b.jsonl","line":2}`]),
+      stderr: "trim-wandering: b.jsonl: {reason}\n",
+    }
+
+    expect run_command("--best won --text a.jsonl b.jsonl").stdout
+      == "Stopped at line 2 of b.jsonl.\n"
+    expect run_command("--best won --text", input: "\n{win}") == CommandResult {
+      exit_code: 1,
+      stdout: "Stopped at line 2 of -.\n",
+      stderr: "trim-wandering: -: {reason}\n",
+    }
+
+    expect run_command("b.jsonl") == refused("", 2, "a level has to begin with a start line")
+  })
+}
+
+fn unusable(reason: Str) -> CommandResult {
+  CommandResult { exit_code: 2, stderr: "trim-wandering: {reason}\n" }
+}
+
+test "a file that can't be read, an ignored goal, or several files without --best print nothing"
+    with scenarios {
+  with_tool(() => {
+    record("bad", [win])
+    expect run_command("--best won in x bad") == unusable(`"x": no such file or folder`)
+    expect run_command("--best won --ignore-cell steps --ignore-cell w*", input: lines([
+      start,
+      win,
+    ])) == unusable("--best names a cell that --ignore-cell matches (see --help)")
+    expect run_command("in in") == unusable("several files need --best (see --help)")
+  })
+}
+
+test "the cell of --best is a name, and not a pattern" with scenarios {
+  input = lines([start, win.replace("won", "wed"), start, win.replace("won", "w*")])
+  with_tool(() => {
+    expect run_command("--best w* --ignore-cell won", input: input).stdout
+      .contains(`"line":3,"plays":2,"solved":1`)
   })
 }

@@ -52,7 +52,7 @@ fn final_position(entries: [Entry], start: Board) -> Board {
       :move(_, _, cells) => position.apply(cells)
       :restart(_) => position = start
       :start(_, _) => panic("a replay has only one start")
-      :note(_) | :end(_, _) | :error(_) => {}
+      :note(_) | :end(_, _) | :error(_, _) => {}
     }
   }
 

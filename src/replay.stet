@@ -9,7 +9,7 @@ pub type Entry =
   | note(Note)
   | restart(line: Int)
   | end(played: Int, kept: Int)
-  | error(line: Int)  // The recording was refused at this line.
+  | error(file: Text?, line: Int)  // The recording was refused at this line.
 
 // A detour, as the user sees it.
 pub data Note {
@@ -39,7 +39,8 @@ pub fn Entry.json(self) -> Text {
       .texts("around", note.around)
     :restart(line) => typed("restart").int("line", line)
     :end(played, kept) => typed("end").int("played", played).int("kept", kept)
-    :error(line) => typed("error").int("line", line)
+    :error(none, line) => typed("error").int("line", line)
+    :error(some(file), line) => typed("error").text("file", file).int("line", line)
   }
 
   record.finish()
@@ -61,7 +62,8 @@ pub fn Entry.text(self) -> Text {
     :note(note) => "    ~ {note.text()}"
     :restart(_) => "  (restart)"
     :end(played, kept) => "Kept {kept.with_commas()} of {played.with_noun("move")}."
-    :error(line) => "Stopped at line {line}."
+    :error(none, line) => "Stopped at line {line}."
+    :error(some(file), line) => "Stopped at line {line} of {file}."
   })
 }
 

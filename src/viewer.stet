@@ -25,7 +25,7 @@ pub spec fn watch(entries: [Entry]) -> Game {
     :start(_, cells) => new_game(cells)
     :move(line, input, cells) => earlier.after_move(line, input, cells)
     :restart(_) => earlier.after_restart()
-    :note(_) | :end(_, _) | :error(_) => earlier
+    :note(_) | :end(_, _) | :error(_, _) => earlier
   }
 }
 
@@ -36,7 +36,7 @@ pub spec fn noted_moves(entries: [Entry]) -> Int {
 // Whether the entries begin one level, and don't end it.
 pub spec fn is_unfinished(entries: [Entry]) -> Bool {
   entries.first() is :start(_, _)
-    and every i in 1..entries.size { entries[i] is not (:start(_, _) | :end(_, _) | :error(_)) }
+    and every i in 1..entries.size { entries[i] is not (:start(_, _) | :end(_, _) | :error(_, _)) }
 }
 
 // Whether the moves shown are some of those that were made, in the same order.
