@@ -428,3 +428,226 @@ test "the cell of --best is a name, and not a pattern" with scenarios {
       .contains(`"line":3,"plays":2,"solved":1`)
   })
 }
+
+test "the hint is the shortest play that was solved, and the summary counts them all"
+    with scenarios {
+  stdout = lines([
+    `{"type":"puzzle","level":"hall","version":1,"file":"b.jsonl","line":1,"plays":3,"solved":2,"played":14,"cut":8,"stuck":[{"cell":"at","moves":5},{"cell":"lever","moves":2}]}`,
+    start,
+    `{"type":"note","after":0,"lines":[2,5],"moves":4,"round_trips":2,"undos":0,"restarts":0,"around":["at"]}`,
+    `{"type":"move","move":"right","line":6,"cells":{"at":1}}`,
+    `{"type":"move","move":"right","line":7,"cells":{"at":2,"won":true}}`,
+    `{"type":"end","played":6,"kept":2}`,
+  ])
+  with_tool(() => {
+    record("a.jsonl", [
+      start,
+      `{"type":"move","move":"pull","cells":{"lever":true}}`,
+      `{"type":"move","move":"pull","cells":{"lever":null}}`,
+      `{"type":"move","move":"down","cells":{"at":5}}`,
+      `{"type":"move","move":"right","cells":{"at":6}}`,
+      `{"type":"move","move":"up","cells":{"at":2,"won":true}}`,
+    ])
+    record("b.jsonl", [
+      start,
+      `{"type":"move","move":"down","cells":{"at":5}}`,
+      `{"type":"move","move":"right","cells":{"at":6}}`,
+      `{"type":"move","move":"left","cells":{"at":5}}`,
+      `{"type":"move","move":"up","cells":{"at":0}}`,
+      `{"type":"move","move":"right","cells":{"at":1}}`,
+      `{"type":"move","move":"right","cells":{"at":2,"won":true}}`,
+      `{"type":"end"}`,
+    ])
+    record("c.jsonl", [
+      start,
+      `{"type":"move","move":"down","cells":{"at":5}}`,
+      undo,
+      `{"type":"move","move":"right","cells":{"at":1}}`,
+      `{"type":"move","move":"up","cells":{}}`,
+    ])
+    expect run_command("--best won a.jsonl b.jsonl c.jsonl") == CommandResult { stdout }
+  })
+}
+
+test "a tie goes to the fewest played moves, and then to the first read" with scenarios {
+  stdout = """
+    Puzzle hall, version 1 (day2/a.jsonl, line 3)
+    Solved 3 of 3 plays. Cut 1 of 4 moves.
+    Level hall
+      jump
+    Kept 1 of 1 move.
+    Puzzle yard, version 1 (z.jsonl, line 4)
+    Solved 2 of 2 plays. Cut 0 of 2 moves.
+    Level yard
+      left
+    Kept 1 of 1 move.
+    Puzzle loft, version 1 (day2/a.jsonl, line 7)
+    Solved 1 of 1 play. Cut 0 of 1 move.
+    Level loft
+      up
+    Kept 1 of 1 move.
+
+    """
+  with_tool(() => {
+    record("z.jsonl", [
+      start,
+      `{"type":"move","move":"up","cells":{}}`,
+      `{"type":"move","move":"right","cells":{"at":1,"won":true}}`,
+      `{"type":"start","level":"yard","cells":{"at":0}}`,
+      `{"type":"move","move":"left","cells":{"at":3,"won":true}}`,
+    ])
+    record("day2/a.jsonl", [
+      `{"type":"start","level":"yard","cells":{"at":0}}`,
+      `{"type":"move","move":"down","cells":{"at":4,"won":true}}`,
+      start,
+      `{"type":"move","move":"jump","cells":{"at":2,"won":true}}`,
+      start,
+      `{"type":"move","move":"dash","cells":{"at":3,"won":true}}`,
+      `{"type":"start","level":"loft","cells":{"at":0}}`,
+      `{"type":"move","move":"up","cells":{"at":1,"won":true}}`,
+    ])
+    expect run_command("--best won --text z.jsonl day2/a.jsonl") == CommandResult { stdout }
+  })
+}
+
+test "puzzles differ by their level and their meaningful starting cells" with scenarios {
+  stdout = lines([
+    `{"type":"puzzle","level":"vault","version":1,"file":"a.jsonl","line":1,"plays":2,"solved":1,"played":2,"cut":0,"stuck":[]}`,
+    `{"type":"start","level":"vault","cells":{"a":"crate","b":"key#1"}}`,
+    `{"type":"move","move":"push","line":2,"cells":{"a":null,"c":"crate"}}`,
+    `{"type":"move","move":"open","line":3,"cells":{"won":true}}`,
+    `{"type":"end","played":2,"kept":2}`,
+    `{"type":"puzzle","level":1,"version":1,"file":"a.jsonl","line":4,"plays":2,"solved":0,"played":1,"cut":0,"stuck":[]}`,
+    `{"type":"puzzle","level":"vault","version":2,"file":"b.jsonl","line":1,"plays":1,"solved":1,"played":1,"cut":0,"stuck":[]}`,
+    `{"type":"start","level":"vault","cells":{"a":"crate","b":"key#2"}}`,
+    `{"type":"move","move":"open","line":2,"cells":{"won":true}}`,
+    `{"type":"end","played":1,"kept":1}`,
+    `{"type":"puzzle","level":"1","version":1,"file":"b.jsonl","line":4,"plays":1,"solved":0,"played":0,"cut":0,"stuck":[]}`,
+  ])
+  with_tool(() => {
+    record("a.jsonl", [
+      `{"type":"start","level":"vault","cells":{"a":"crate#1","b":"key#1","steps":0}}`,
+      `{"type":"move","move":"push","cells":{"a":null,"c":"crate#1"}}`,
+      `{"type":"move","move":"open","cells":{"won":true}}`,
+      `{"type":"start","level":1,"cells":{"at":0}}`,
+      `{"type":"move","move":"right","cells":{"at":1}}`,
+    ])
+    record("b.jsonl", [
+      `{"type":"start","level":"vault","cells":{"a":"crate#1","b":"key#2"}}`,
+      `{"type":"move","move":"open","cells":{"won":true}}`,
+      `{"type":"start","level":"vault","cells":{"steps":9,"c":null,"b":"key#1","a":["dust","crate#7"]}}`,
+      `{"type":"start","level":"1","cells":{"at":0}}`,
+      `{"type":"start","level":1,"cells":{"at":0}}`,
+    ])
+    expect run_command(
+      "--best won --ignore-cell steps --ignore-piece dust --distinct key a.jsonl b.jsonl"
+    ) == CommandResult { stdout }
+  })
+}
+
+test "only a final position whose goal holds just true is solved" with scenarios {
+  input = lines([
+    start,
+    `{"type":"move","move":"right","cells":{"at":1,"won":true}}`,
+    undo,
+    start,
+    `{"type":"move","move":"open","cells":{"door":1,"won":true}}`,
+    restart,
+    start,
+    `{"type":"move","move":"ring","cells":{"bell":1}}`,
+    undo,
+    `{"type":"move","move":"say","cells":{"won":"true"}}`,
+    start,
+    `{"type":"move","move":"pull","cells":{"lever":1}}`,
+    `{"type":"move","move":"pull","cells":{"lever":null}}`,
+    `{"type":"move","move":"count","cells":{"won":1}}`,
+    `{"type":"start","level":"yard","cells":{"at":0}}`,
+    `{"type":"move","move":"left","cells":{"won":[true,"flag"]}}`,
+    `{"type":"start","level":"yard","cells":{"at":0}}`,
+    `{"type":"move","move":"up","cells":{"at":1}}`,
+    `{"type":"move","move":"up","cells":{"at":2,"won":[true]}}`,
+  ])
+  stdout = """
+    Puzzle hall, version 1 (-, line 1)
+    Solved 0 of 4 plays. Cut 5 of 7 moves, around lever (2), at (1), bell (1).
+    Puzzle yard, version 1 (-, line 17)
+    Solved 1 of 2 plays. Cut 0 of 3 moves.
+    Level yard
+      up
+      up
+    Kept 2 of 2 moves.
+
+    """
+  with_tool(() => {
+    expect run_command("--best won --text", input: input) == CommandResult { stdout }
+  })
+}
+
+test "a replay without a restart is better, and each late restart is warned of once"
+    with scenarios {
+  stdout = """
+    Puzzle hall, version 1 (b.jsonl, line 1)
+    Solved 2 of 2 plays. Cut 2 of 7 moves, around at (2).
+    Level hall
+      right
+      right
+      right
+    Kept 3 of 3 moves.
+    Puzzle yard, version 1 (a.jsonl, line 7)
+    Solved 1 of 1 play. Cut 2 of 4 moves, around at (2).
+    Level yard
+      down
+      (restart)
+        ~ lines 9-11: cut 2 moves (1 restart) around at
+      jump
+    Kept 2 of 4 moves.
+
+    """
+  warning = "this restart came too late to cut, so use a larger --window"
+  stderr = lines([5, 11].map(line => "trim-wandering: a.jsonl: line {line}: {warning}"))
+  with_tool(() => {
+    record("a.jsonl", [
+      start,
+      `{"type":"move","move":"down","cells":{"at":5}}`,
+      `{"type":"move","move":"down","cells":{"at":6}}`,
+      `{"type":"move","move":"down","cells":{"at":7}}`,
+      restart,
+      `{"type":"move","move":"jump","cells":{"at":3,"won":true}}`,
+      `{"type":"start","level":"yard","cells":{"at":0}}`,
+      `{"type":"move","move":"down","cells":{"at":5}}`,
+      `{"type":"move","move":"down","cells":{"at":6}}`,
+      `{"type":"move","move":"down","cells":{"at":7}}`,
+      restart,
+      `{"type":"move","move":"jump","cells":{"at":3,"won":true}}`,
+    ])
+    record("b.jsonl", [
+      start,
+      `{"type":"move","move":"right","cells":{"at":1}}`,
+      `{"type":"move","move":"right","cells":{"at":2}}`,
+      `{"type":"move","move":"right","cells":{"at":3,"won":true}}`,
+    ])
+    expect run_command("--best won --text --window 1 a.jsonl b.jsonl")
+      == CommandResult { stdout, stderr }
+  })
+}
+
+test "a puzzle line is skipped without --best too" with scenarios {
+  input = lines([
+    `{"type":"puzzle","level":"hall","version":1,"file":"b.jsonl","line":1,"plays":3,"solved":2,"played":14,"cut":8,"stuck":[{"cell":"at","moves":5},{"cell":"lever","moves":2}]}`,
+    start,
+    `{"type":"note","after":0,"lines":[2,5],"moves":4,"round_trips":2,"undos":0,"restarts":0,"around":["at"]}`,
+    `{"type":"move","move":"right","line":6,"cells":{"at":1}}`,
+    `{"type":"move","move":"right","line":7,"cells":{"at":2,"won":true}}`,
+    `{"type":"end","played":6,"kept":2}`,
+  ])
+  stdout = """
+    Level hall
+      right
+      right
+    Kept 2 of 2 moves.
+
+    """
+  with_tool(() => {
+    expect run_command("--text", input: input) == CommandResult { stdout }
+  })
+}
