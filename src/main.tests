@@ -1,4 +1,6 @@
 // These tests run the real main on a simulated machine.
+import json
+import random
 import server/scenarios { CommandResult, run_command, start_command, write_file }
 
 const start = `{"type":"start","level":"hall","cells":{"at":0}}`
@@ -650,4 +652,140 @@ test "a puzzle line is skipped without --best too" with scenarios {
   with_tool(() => {
     expect run_command("--text", input: input) == CommandResult { stdout }
   })
+}
+
+// Generated rounds. The model takes each replay from a run without --best, and works out the rest
+// from what the testers did.
+type Act = left | right | lever | win | lose | undo | restart
+data Session { is_yard: Bool, is_moved: Bool, acts: List<Act> }
+
+fn Session.level(self) -> Str {
+  if @is_yard { "yard" } else { "hall" }
+}
+
+fn Session.log(self) -> List<Text> {
+  first = start.replace("hall", @level()).replace("0", if @is_moved { "1" } else { "0" })
+  [first] + @acts.map(act => match act {
+    :left => step(1)
+    :right => step(2)
+    :lever => win.replace("won", "lever")
+    :win => win
+    :lose => win.replace("true", "false")
+    :undo => undo
+    :restart => restart
+  })
+}
+
+fn Session.is_solved(self) -> Bool {
+  var standing = List<Act>()
+  for act in @acts {
+    match act {
+      :undo => standing.pop()
+      :restart => standing.clear()
+      else => standing.push(act)
+    }
+  }
+
+  standing.last_where(act => act is :win | :lose) is :win
+}
+
+data Trimmed { session: Session, file: Text, line: Int, replay: List<Text> }
+
+fn Trimmed.of_type(self, kind: Str) -> List<Text> {
+  @replay.filter(line => line.starts_with("\{\"type\":\"{kind}\""))
+}
+
+fn Trimmed.played(self) -> Int { @session.acts.count(act => act is not (:undo | :restart)) }
+
+fn record_and_trim(file: Text, sessions: [Session], options: Str) -> List<Trimmed> {
+  record(file, sessions.flat_map(session => session.log()))
+  var rest = run_command("{options} {file}").stdout.lines().map(line => "{line}")
+  var plays = List<Trimmed>(), line = 1
+  for session in sessions {
+    end = rest.find_where(text => text.contains(`"end"`)) else panic("each level ends")
+    later = rest.split_off(end + 1)
+    plays.push(Trimmed { session, file, line, replay: replace(edit rest, later) })
+    line += session.log().size
+  }
+
+  plays
+}
+
+fn expected_puzzle(plays: [Trimmed], version: Int) -> Text {
+  var credits = Map<Text, Int>(), cut = 0
+  for text in plays.flat_map(play => play.of_type("note")) {
+    note = json.parse(text)
+    cut += note.at("moves").int()
+    for cell in ["at", "lever", "won"] {
+      if text.contains("[\"{cell}\"") { credits.get_or_insert(cell, 0) += note.at("moves").int() }
+    }
+  }
+
+  stuck = credits.map((cell, moves) => (-moves, copy cell)).sorted()
+  solved = plays.filter(play => play.session.is_solved()).sorted_by(play => {
+    (min(play.of_type("restart").size, 1), play.of_type("move").size, play.played())
+  })
+
+  shown = solved.first() else plays[0]
+  summary = json.object()
+    .text("type", "puzzle")
+    .text("level", shown.session.level())
+    .int("version", version)
+    .text("file", shown.file)
+    .int("line", shown.line)
+    .int("plays", plays.size)
+    .int("solved", solved.size)
+    .int("played", plays.sum(play => play.played()))
+    .int("cut", cut)
+    .raw_list("stuck", stuck.map(((moves, cell)) => "\{\"cell\":\"{cell}\",\"moves\":{-moves}}"))
+    .finish()
+  "{summary}\n{if solved.is_empty() { "" } else { lines(shown.replay) }}"
+}
+
+fn expected_round(plays: [Trimmed]) -> Text {
+  var expected = "", levels = List<Bool>()
+  for (level, _), group in plays.group_by(play => (play.session.is_yard, play.session.is_moved)) {
+    levels.push(level)
+    expected.add(expected_puzzle(group, version: levels.count(other => other == level)))
+  }
+
+  expected
+}
+
+test "a round's output is the model's, and can be read again" with scenarios {
+  var rng = random.new(each(0..30))
+  files = List.filled_by(3, _ => List.filled_by(rng.below(7), _ => {
+    acts = List.filled_by(rng.below(12), _ => Act.all[rng.below(Act.all.size)])
+    Session {
+      is_yard: rng.below(2) == 0,
+      is_moved: rng.below(2) == 0,
+      acts: without_deep_undos(acts),
+    }
+  }))
+
+  options = "--trust-undos --undo-depth 1 --window {each(1, 9)}"
+  with_tool(() => {
+    var plays = List<Trimmed>()
+    for index, file in ["c", "a", "b"] {
+      plays.append(record_and_trim(file, files[index], options))
+    }
+
+    best = run_command("--best won {options} c a b")
+    expect best.exit_code == 0 and best.stdout == expected_round(plays)
+    expect best.stderr.count("too late") == plays.sum(play => play.of_type("restart").size)
+
+    again = run_command("--best won", input: best.stdout)
+    expect again.exit_code == 0
+    expect again.stdout.count(`"plays":1,"solved":1`) == best.stdout.count(`"end"`)
+  })
+}
+
+// With an undo depth of 1, the second of two undos in a row could be refused.
+fn without_deep_undos(acts: [Act]) -> List<Act> {
+  var allowed = List<Act>()
+  for act in acts {
+    if act is not :undo or allowed.last() != act { allowed.push(act) }
+  }
+
+  allowed
 }
