@@ -1,7 +1,7 @@
 # Notes
 
 ## Open questions
-None.
+- **Do a puzzle's cells, which memory may grow with, include all that its notes have credited?** Taken as yes, so that `stuck` is exact. In a game that makes up new cell names in every play, memory grows with those names.
 
 ## Rules that must always hold
 1. My replay ends in the position that the playtest ended in.
@@ -38,3 +38,8 @@ None.
 - A failed read never gets an `error` line. Without `--best`, only the exit code and the message may show that later levels are missing.
 - If a refused run can't write its `error` line, it exits as for any failed write, and not with 1.
 - A line that repeats a name, or has half of a surrogate pair, counts as damaged.
+- With `--best`, the first failure in reading order ends the run. So a refused line exits with 1 even if a later file is missing.
+- A file that's given twice is counted twice. `-` may stand among the files, and a second `-` is empty.
+- A play whose goal cell is `true` from the start is solved without a move.
+- Levels are compared as they're written, so `1`, `1.0` and `"1"` are three levels, and the order of an object's names counts.
+- In a text summary, counts have commas, those of `stuck` included. Versions and line numbers don't.

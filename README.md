@@ -21,6 +21,7 @@ The `up` and `down` stay because they flipped a switch. Without `--text`, the re
 
 | Option | |
 |-|-|
+| `--best CELL` | Read any number of files, and print each puzzle's summary and best hint. See below. |
 | `-w`, `--window N` | Cut round trips of up to N moves. The default is 10,000. |
 | `--undo-depth N` | Let the latest N moves be undone. The default is the window's size. |
 | `--trust-undos` | Follow an unclear undo, and don't refuse it. See below. |
@@ -61,10 +62,39 @@ It has the same format, without decoration or the numbers of interchangeable pie
 
 `after` counts the kept moves before it, `lines` gives its first and last lines in the recording, and `around` names up to three cells that the cut `moves` changed most. That's exact if they changed at most 1,000 different cells. Past that it's an estimate, which can miss the busiest.
 
-A run that exits with 1 finishes its output with `{"type":"error","line":4}`, or with `--text`, `Stopped at line 4.` That's the line that it refused. The moves that it still held aren't written. An `error` line in a recording is refused, so trimming such output again fails too.
+A run that exits with 1 finishes its output with `{"type":"error","line":4}`, or with `--text`, `Stopped at line 4.` That's the line that it refused. The moves that it still held aren't written. An `error` line in a recording is refused, so trimming such output again fails too. A failed read gets no `error` line.
+
+## Picking hints
+    tmp/trim-wandering --best won playtests/*.jsonl
+
+Each file is trimmed on its own, in the order given and with all the other options. Standard input is called `-`.
+
+- A *play* is one level of one recording. It's *solved* if the cell named exactly CELL holds just `true` in its final position.
+- Plays are of the same *puzzle* if they have the same `level` and starting position. Decoration, the order of cells and the numbers of interchangeable pieces don't count.
+- Puzzles go in order of first appearance. Those that share a `level` are its *versions*, numbered from 1.
+- A puzzle's *hint* is the replay of its best solved play. One with no restart left in it beats any with one. Then the fewest kept moves wins, then the fewest played, then the first read.
+
+Each puzzle gets a summary. Its hint follows, if it has one, just as trimming that file alone would print it.
+
+```json
+{"type":"puzzle","level":"hall","version":1,"file":"b.jsonl","line":1,"plays":3,"solved":2,"played":14,"cut":8,"stuck":[{"cell":"at","moves":5},{"cell":"lever","moves":2}]}
+```
+
+With `--text`, that's:
+
+```text
+Puzzle hall, version 1 (b.jsonl, line 1)
+Solved 2 of 3 plays. Cut 8 of 14 moves, around at (5), lever (2).
+```
+
+`file` and `line` locate the start of the hint's play, or of the first play if none was solved. `played` and `cut` total the moves of all the plays. For `stuck`, each of their notes credits its `moves` to the first cell of its `around`. Up to three cells are listed, most moves first, with ties in order of name. A `puzzle` line in a recording is skipped, so this output can be read again.
+
+Nothing goes to standard output until every file has been read. If a line is refused, the only output is `{"type":"error","file":"b.jsonl","line":4}`, or `Stopped at line 4 of b.jsonl.` Messages and warnings name the file too. These exit with 2 and print no output: a file that can't be read, a CELL that `--ignore-cell` matches, and several files without `--best`.
+
+Memory grows with the puzzles, the cells that their notes credit, their hints and the replay in progress, but not with the number of plays. A million plays of one puzzle took about 3 seconds and under 15 MB. A hint of two million moves took about 420 MB, and so did 300,000 small solved puzzles.
 
 ## The window
-A move waits until it's too old to undo, then in the window, and then it's written. So memory has a ceiling that depends on the two limits, the board and the longest line, and not on the recording's length. Two million moves took about 3 seconds and 25 MB. Each move that waits also holds the counts for the note before it, of at most 1,000 cells. With the default limits, and a 1,000-cell move undone before each move that stood, memory reached 1.4 GB.
+A move waits until it's too old to undo, then in the window, and then it's written. So without `--best`, memory has a ceiling that depends on the two limits, the board and the longest line, and not on the recording's length. Two million moves took about 3 seconds and 25 MB. Each move that waits also holds the counts for the note before it, of at most 1,000 cells. With the default limits, and a 1,000-cell move undone before each move that stood, memory reached 1.4 GB.
 
 What's written can't be cut any more:
 
@@ -93,9 +123,18 @@ Of the command:
 
 - An event is refused in just four cases: it's outside a level, it's an undo deeper than `--undo-depth`, it's an unclear undo without `--trust-undos`, or it's an undo or a restart whose `cells` lead to the wrong position.
 - A line that can't be parsed or followed gives a nonzero exit code, and no more of the replay is written after it.
-- If the exit code is 1, the last entry that was handed over for printing is an error with the refused line's number.
+- If the exit code is 1, the last entry that was handed over for printing is an error with the refused line's number, and with `--best` its file.
 - The two limits, and whether undos are trusted, are as the options gave them.
-- A run that succeeds has followed every event that it read, ended the last level, and handed each entry over for printing.
+- A run that succeeds has followed every event that it read and ended each file's last level. Without `--best`, it has handed each entry over for printing.
+
+Of `--best`:
+
+- Each file is trimmed once, in the order given, and no summary or hint is written until all of them have been.
+- Every entry of their replays is passed to the round. The round counts a play at each `end` entry, made of just the entries since its start.
+- Every play, and each of its moves, is counted in exactly one puzzle, which has its level and starting position. No two puzzles share both. They stay in order of first appearance, and a level's versions are numbered in that order.
+- A hint is one play's whole replay, which starts in its puzzle's position and ends solved. No solved play of that puzzle ranks above it, and no earlier one ties with it. A puzzle lacks a hint only if none of its plays was solved.
+- A summary's `plays`, `solved`, `played` and `cut` are the totals of its puzzle's plays, and each cell in `stuck` has just the moves that their notes credit to it.
+- A run that succeeds has handed each puzzle over for printing, in order, with all of its hint's entries.
 
 Of reading:
 
@@ -107,11 +146,12 @@ Of reading:
 
 These are only tested:
 
-- Parsing the options, splitting the input into lines, and printing an entry as JSON or text.
+- Parsing the options, splitting the input into lines, and printing an entry or a summary as JSON or text.
 - The rest of parsing a line, including finding a piece's number, that a start keeps all its cells, and that a cell keeps all its meaningful pieces and nothing else. test/large_lines.py tries 160,000 cells, 300,000 pieces and names of 5 MB.
 - That a refusal's exit code is 1, and not some other failure's.
 - Which note a cut move is counted in, and a note's other fields.
+- Which cells `stuck` lists and in what order, a summary's `file` and `line`, and the warnings of late restarts.
 - Rule 4 of NOTES.md as it's worded, on whole replays. The proofs above cover its steps, one at a time.
-- Memory in bytes. test/memory.py compares short recordings with long ones, and lean lines with padded ones.
+- Memory in bytes. test/memory.py compares short recordings with long ones, and lean lines with padded ones. test/large_round.py compares few plays with many.
 
-The tests compare the replays of generated recordings, some of several levels, with a model that keeps full positions. They play games whose undo skips bumps or takes back restarts, and expect a true replay or a refusal. They also replay a trimmed 200,000-line game of Sokoban by the game's own rules. Overflow and indexes are checked at run time where the compiler can't rule them out, and it isn't proved that a run ends.
+The tests compare the replays of generated recordings, some of several levels, with a model that keeps full positions. They compare the output of `--best` on generated rounds with a model that keeps every play. They play games whose undo skips bumps or takes back restarts, and expect a true replay or a refusal. They also replay a trimmed 200,000-line game of Sokoban by the game's own rules. Overflow and indexes are checked at run time where the compiler can't rule them out, and it isn't proved that a run ends.
