@@ -130,7 +130,7 @@ Of the command:
 Of `--best`:
 
 - Each file is trimmed once, in the order given, and no summary or hint is written until all of them have been.
-- Every entry of their replays is passed to the round. The round counts a play at each `end` entry, made of just the entries since its start.
+- Every entry of their replays is passed to the round. Each goes into one play, in order, and a play is counted as soon as it ends. That a play holds only one level is checked as each is made.
 - Every play, and each of its moves, is counted in exactly one puzzle, which has its level and starting position. No two puzzles share both. They stay in order of first appearance, and a level's versions are numbered in that order.
 - A hint is one play's whole replay, which starts in its puzzle's position and ends solved. No solved play of that puzzle ranks above it, and no earlier one ties with it. A puzzle lacks a hint only if none of its plays was solved.
 - A summary's `plays`, `solved`, `played` and `cut` are the totals of its puzzle's plays, and each cell in `stuck` has just the moves that their notes credit to it.

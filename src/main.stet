@@ -246,8 +246,11 @@ fn write(entry: Entry, options: Options, print: fn([u8]) fails io.Error) {
 }
 
 fn run(options: Options, print: fn([u8]) fails io.Error) {
+  claim before write_replay(file, given, _) {
+    options.best is none and identical(file, options.files.first()) and identical(given, options)
+  }
+
   // With --best, every file is read before anything is written.
-  claim if options.best is not none { write_replay never called }
   claim before write_puzzles(puzzles, _, _) {
     last read_round(goal, given) returned round
       and goal == options.best

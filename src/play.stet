@@ -20,6 +20,7 @@ pub type Play {
   pub readonly goal: Text,  // The cell that says whether it's solved.
 }
   claim @entries.first() is :start(level, _) and level == @level
+  claim every i in 1..@entries.size { @entries[i] is not :start(_, _) }
   claim @entries.last() is :end(played, kept) and played == @played and kept == @kept
   claim watch(@entries).start.is_on(@start)
   claim @has_restart == any entry in @entries { entry is :restart(_) }
@@ -42,10 +43,13 @@ fn final_position(entries: [Entry], start: Board) -> Board {
   proved require entries.size > 0 and watch(entries[..1]).start.is_on(start)
   proved require watch(entries[..1]).now.is_on(start)
   claim watch(entries).start.is_on(start) and watch(entries).now.is_on(result)
+  claim every i in 1..entries.size { entries[i] is not :start(_, _) }
 
   var position = copy start
   for index in 1..entries.size {
     invariant watch(entries[..index]).start.is_on(start)
+
+    // It's where someone would be who had watched this far.
     invariant watch(entries[..index]).now.is_on(position)
 
     match entries[index] {
