@@ -1,7 +1,7 @@
 # Notes
 
 ## Open questions
-- **Do a puzzle's cells, which memory may grow with, include all that its notes have credited?** Taken as yes, so that `stuck` is exact. In a game that makes up new cell names in every play, memory grows with those names.
+- **With `--min-note`, what becomes of small notes that no larger note follows in their level?** Dropping them would break rule 5, leaving them in place rule 12, and folding them into an earlier note rule 6. So they make one closing note, just before the level's `end` line, however few its moves. Its `after` is all the kept moves, its `lines` span theirs, and its `around` is that of the last of them.
 
 ## Rules that must always hold
 1. My replay ends in the position that the playtest ended in.
@@ -9,12 +9,14 @@
 3. A stretch is cut as a round trip only if every meaningful cell is back as it was, switches and carried items included.
 4. No undone move is left in my replay, and no move that began a round trip that fits in the window. A round trip fits unless one of its moves was made while `--window` of its earlier moves were still uncut. Undone moves don't count. So one of up to `--window` moves always fits.
 5. Every move that the player made is in the replay or counted in one note.
-6. Without `--best`, however long the recording is, only a bounded number of moves is held back, and memory stays under a ceiling that its length doesn't raise. With it, memory may grow with the puzzles, their cells, their hints and the replay in progress, but not with the number of plays.
+6. Without `--best`, however long the recording is, only a bounded number of moves is held back, and memory stays under a ceiling that its length doesn't raise. With it, memory may grow with the puzzles, their cells, every cell that their notes have credited, their hints and the replay in progress, but not with the number of plays.
 7. A recording that can't be followed is refused, and never gives a replay that looks complete.
 8. Unless I give `--trust-undos`, an unclear undo is refused. README.md says which those are. The flag changes nothing else.
 9. A hint is one tester's own true replay, which starts in its puzzle's position and ends solved. No solved play of that puzzle ranks above it.
 10. With `--best`, every play, and each of its moves, is counted in exactly one summary.
 11. With `--best`, nothing goes to standard output until every file has been read, apart from the `error` line of a refused run.
+12. With `--min-note N`, no note of fewer than N moves interrupts my replay's kept moves.
+13. `--min-note` changes only notes. Every other line of output, and the exit code, are as they'd be without it.
 
 ## Other rules
 - A restart can't be undone. A game that allows it should log the restart as an ordinary move.
@@ -43,3 +45,4 @@
 - A play whose goal cell is `true` from the start is solved without a move.
 - Levels are compared as they're written, so `1`, `1.0` and `"1"` are three levels, and the order of an object's names counts.
 - In a text summary, counts have commas, those of `stuck` included. Versions and line numbers don't.
+- Small notes that are still waiting to be folded when a run stops early aren't written, just as held moves aren't.
