@@ -11,11 +11,13 @@ pub type Entry =
   | end(played: Int, kept: Int)
   | error(file: Text?, line: Int)  // The recording was refused at this line.
 
+pub type MoveCount = Int where it >= 0
+
 // A detour, as the user sees it.
 pub data Note {
   after: Int,       // How many of the replay's moves come before it.
   lines: [Int; 2],  // Its first and last lines in the recording.
-  moves: Int,
+  moves: MoveCount,
   round_trips: Int,
   undos: Int,
   restarts: Int,
