@@ -4,6 +4,7 @@ import cli
 import io
 import system
 import ./filter { Filter }
+import ./folding { Folding }
 import ./meaning { Meaning }
 import ./puzzle { Puzzle }
 import ./recording
@@ -21,6 +22,7 @@ data Options {
   ignore_cell: List<Text>,      // cells with names like this are decoration
   ignore_piece: List<Text>,     // pieces like this are decoration
   distinct: List<Text>,         // pieces like this aren't interchangeable, and keep their numbers
+  min_note: MoveLimit?,         // fold notes of fewer than N moves into the next of N or more
   text: Bool,                   // print moves and notes for a person to read, and not JSON
 }
   where best is not none or files.size <= 1, "several files need --best",
@@ -37,7 +39,8 @@ Options is cli.Cli {
   undo_depth as "--undo-depth N",
   ignore_cell as "--ignore-cell PATTERN",
   ignore_piece as "--ignore-piece PATTERN",
-  distinct as "--distinct PATTERN"
+  distinct as "--distinct PATTERN",
+  min_note as "--min-note N"
 }
 
 fn Options.limits(self) -> Limits {
@@ -46,6 +49,13 @@ fn Options.limits(self) -> Limits {
 
 fn Options.meaning(self) -> Meaning {
   Meaning { ignored_cells: @ignore_cell, ignored_pieces: @ignore_piece, distinct_pieces: @distinct }
+}
+
+fn Options.folding(self) -> Folding? {
+  claim result?.min_moves == @min_note
+  claim if result is some(fresh) { fresh.added.is_empty() and fresh.waiting is none }
+
+  Folding(try @min_note)
 }
 
 // The files to read. None stands for standard input.
@@ -161,18 +171,28 @@ fn write_replay(file: cli.FileOrDash?, options: Options, print: fn([u8]) fails i
 
   // All that the filter returns is written, once, and nothing after a line that can't be followed.
   claim if succeeds {
-    after Filter.follow(_, _, _) returned entries { write_all(entries) returned _ }
+    after Filter.follow(_, _, _) returned entries { write_folded(entries) returned _ }
   }
 
-  claim if succeeds { write_all.calls.size == Filter.follow.calls.size + 1 }
+  claim if succeeds { write_folded.calls.size == Filter.follow.calls.size + 1 }
   claim if succeeds {
-    last Filter.finish returned entries and last write_all(entries) returned _
+    last Filter.finish returned entries and last write_folded(entries) returned _
   }
 
   claim never uses write except [write_all]
+  claim never uses write_all except [write_folded]
   claim before write(_, _, _) { is_all_followed() }
 
-  trim(file, options, (entries, _) => write_all(entries, options, print))
+  // One folding sees the whole replay. A second could drop the notes that were waiting.
+  claim Folding.new.calls.size <= 1
+  claim before write_folded(_, used, _, _) { used?.min_moves == options.min_note }
+
+  var notes = options.folding()
+  trim(file, options, (entries, _) => {
+    invariant notes?.min_moves == options.min_note
+
+    write_folded(entries, edit notes, options, print)
+  })
 }
 
 fn read_round(goal: Text, options: Options) -> Round {
@@ -221,17 +241,57 @@ fn write_puzzles(puzzles: [Puzzle], options: Options, print: fn([u8]) fails io.E
 }
 
 fn write_puzzle(puzzle: Puzzle, options: Options, print: fn([u8]) fails io.Error) {
-  claim before write_all(entries, _, _) {
+  claim before write_folded(entries, _, _, _) {
     puzzle.hint is some(hint) and identical(entries, hint.entries)
   }
 
   claim if succeeds and puzzle.hint is not none {
-    write_all.calls.size == 1 and write_all returned _
+    write_folded.calls.size == 1 and write_folded returned _
   }
+
+  claim never uses write_all except [write_folded]
+  claim before write_folded(_, used, _, _) { used?.min_moves == options.min_note }
 
   summary = puzzle.summary()
   print("{if options.text { summary.text() } else { summary.json() }}\n")
-  if puzzle.hint is some(hint) { write_all(hint.entries, options, print) }
+
+  // A hint's notes are only folded now, so that they can't change its summary.
+  var notes = options.folding()
+  if puzzle.hint is some(hint) { write_folded(hint.entries, edit notes, options, print) }
+}
+
+// Writes the next entries of a replay, and folds its small notes if --min-note was given.
+fn write_folded(
+  entries: [Entry],
+  edit notes: Folding?,
+  options: Options,
+  print: fn([u8]) fails io.Error,
+) {
+  claim notes?.min_moves == (old notes)?.min_moves
+  claim before write_all(due, _, _) {
+    if old notes is none {
+      identical(due, entries)
+    } else {
+      last Folding.add returned latest and identical(due, latest)
+    }
+  }
+
+  claim before Folding.add(_, entry) { identical(entries.get(Folding.add.calls.size), some(entry)) }
+  claim if succeeds {
+    after Folding.add(_, _) returned due { write_all(due) returned _ }
+  }
+
+  claim if succeeds {
+    write_all never failed
+      and if old notes is none {
+        write_all.calls.size == 1
+      } else {
+        write_all.calls.size == entries.size and Folding.add.calls.size == entries.size
+      }
+  }
+
+  edit active = notes else return write_all(entries, options, print)
+  for entry in entries { write_all(active.add(entry), options, print) }
 }
 
 fn write_all(entries: [Entry], options: Options, print: fn([u8]) fails io.Error) {

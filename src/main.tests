@@ -789,3 +789,43 @@ fn without_deep_undos(acts: [Act]) -> List<Act> {
 
   allowed
 }
+
+test "--min-note ends a level with the small notes that no larger one follows" with scenarios {
+  input = lines([start, step(5), undo, step(1), step(6), undo, win, start, bump, step(1)])
+  stdout = lines([
+    start,
+    kept(1, line: 4),
+    `{"type":"move","move":"win","line":7,"cells":{"won":true}}`,
+    `{"type":"note","after":2,"lines":[2,6],"moves":2,"round_trips":0,"undos":2,"restarts":0,"around":["at"]}`,
+    `{"type":"end","played":4,"kept":2}`,
+    start,
+    kept(1, line: 10),
+    `{"type":"note","after":1,"lines":[9,9],"moves":1,"round_trips":0,"undos":0,"restarts":0,"around":[]}`,
+    `{"type":"end","played":2,"kept":1}`,
+  ])
+  with_tool(() => {
+    for size in [2, 3, Int.max_value()] {
+      expect run_command("--min-note {size}", input: input) == CommandResult { stdout }
+    }
+  })
+}
+
+test "a refused run with --min-note writes the same moves, and no note that was waiting"
+    with scenarios {
+  input = lines([start, bump, step(1), step(2), step(3), undo, undo])
+  with_tool(() => {
+    expect run_command("-w 1 --min-note 2", input: input)
+      == refused(lines([start, kept(1, line: 3)]), 7, undo_too_deep)
+  })
+}
+
+test "--min-note takes a whole number of at least 1, and is in the help" with scenarios {
+  with_tool(() => {
+    for size in ["0", "-1", "1.5", "many", ""] {
+      run = run_command("in --min-note {size}")
+      expect run.exit_code == 2 and run.stdout == "" and run.stderr.contains("min-note")
+    }
+
+    expect run_command("--help").stdout.contains("--min-note N")
+  })
+}
