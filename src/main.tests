@@ -829,3 +829,215 @@ test "--min-note takes a whole number of at least 1, and is in the help" with sc
     expect run_command("--help").stdout.contains("--min-note N")
   })
 }
+
+const bump_up = `{"type":"move","move":"up","cells":{}}`
+const lever_down = `{"type":"move","move":"pull","cells":{"lever":"down"}}`
+const lever_up = `{"type":"move","move":"pull","cells":{"lever":null}}`
+const open_door = `{"type":"move","move":"open","cells":{"won":true}}`
+
+fn left(to: Int) -> Text { step(to).replace("go", "left") }
+
+fn right(to: Int) -> Text { step(to).replace("go", "right") }
+
+test "--min-note folds a bump into the next larger note" with scenarios {
+  input =
+    lines([start, right(1), bump_up, right(2), right(3), right(4), left(3), left(2), open_door])
+  stdout = lines([
+    start,
+    `{"type":"move","move":"right","line":2,"cells":{"at":1}}`,
+    `{"type":"move","move":"right","line":4,"cells":{"at":2}}`,
+    `{"type":"note","after":2,"lines":[3,8],"moves":5,"round_trips":2,"undos":0,"restarts":0,"around":["at"]}`,
+    `{"type":"move","move":"open","line":9,"cells":{"won":true}}`,
+    `{"type":"end","played":8,"kept":3}`,
+  ])
+  with_tool(() => {
+    expect run_command("--min-note 3", input: input) == CommandResult { stdout }
+  })
+}
+
+test "without --min-note, a bump keeps its own note" with scenarios {
+  input =
+    lines([start, right(1), bump_up, right(2), right(3), right(4), left(3), left(2), open_door])
+  stdout = """
+    Level hall
+      right
+        ~ line 3: cut 1 move
+      right
+        ~ lines 5-8: cut 4 moves (2 round trips) around at
+      open
+    Kept 3 of 8 moves.
+
+    """
+  with_tool(() => {
+    expect run_command("--text", input: input) == CommandResult { stdout }
+  })
+}
+
+test "a note takes the counts of several small ones, and keeps its own cells" with scenarios {
+  input = lines([
+    start,
+    left(-1),
+    right(0),
+    right(1),
+    right(2),
+    undo,
+    right(2),
+    right(3),
+    left(2),
+    bump_up,
+    right(3),
+    lever_down,
+    right(4),
+    left(3),
+    lever_up,
+    open_door,
+  ])
+  stdout = """
+    Level hall
+      right
+      right
+      right
+        ~ lines 2-15: cut 10 moves (4 round trips, 1 undo) around at lever
+      open
+    Kept 4 of 14 moves.
+
+    """
+  with_tool(() => {
+    expect run_command("--min-note 4 --text", input: input) == CommandResult { stdout }
+  })
+}
+
+test "a note of exactly --min-note moves isn't small, in any level" with scenarios {
+  input = lines([
+    start,
+    bump_up,
+    right(1),
+    lever_down,
+    lever_up,
+    right(2),
+    lever_down,
+    undo,
+    right(3),
+    right(4),
+    left(3),
+    open_door,
+    `{"type":"start","level":"attic","cells":{"at":0}}`,
+    left(-1),
+    restart,
+    right(1),
+    lever_down,
+    lever_up,
+  ])
+  stdout = """
+    Level hall
+      right
+        ~ lines 2-5: cut 3 moves (1 round trip) around lever
+      right
+      right
+        ~ lines 7-11: cut 3 moves (1 round trip, 1 undo) around at
+      open
+    Kept 4 of 10 moves.
+    Level attic
+      right
+        ~ lines 14-18: cut 3 moves (1 round trip, 1 restart) around lever
+    Kept 1 of 4 moves.
+
+    """
+  with_tool(() => {
+    expect run_command("--min-note 2 --text", input: input) == CommandResult { stdout }
+  })
+}
+
+test "--min-note 1 folds a note that has only an undo" with scenarios {
+  input = lines([start, undo, right(1), bump_up, open_door])
+  stdout = lines([
+    start,
+    `{"type":"move","move":"right","line":3,"cells":{"at":1}}`,
+    `{"type":"note","after":1,"lines":[2,4],"moves":1,"round_trips":0,"undos":1,"restarts":0,"around":[]}`,
+    `{"type":"move","move":"open","line":5,"cells":{"won":true}}`,
+    `{"type":"end","played":3,"kept":2}`,
+  ])
+  with_tool(() => {
+    expect run_command("--min-note 1", input: input) == CommandResult { stdout }
+  })
+}
+
+test "a late restart stays where it is with --min-note" with scenarios {
+  input = lines([
+    start,
+    right(1),
+    right(2),
+    right(3),
+    right(4),
+    restart,
+    bump_up,
+    right(1),
+    lever_down,
+    undo,
+    right(2),
+    lever_down,
+    undo,
+    lever_down,
+    undo,
+    lever_down,
+    undo,
+    open_door,
+  ])
+  stdout = """
+    Level hall
+      right
+      (restart)
+        ~ lines 3-7: cut 4 moves (1 restart) around at
+      right
+      right
+        ~ lines 9-17: cut 4 moves (4 undos) around lever
+      open
+    Kept 4 of 12 moves.
+
+    """
+  stderr = "trim-wandering: line 6: this restart came too late to cut, so use a larger --window\n"
+  with_tool(() => {
+    expect run_command("--min-note 3 --window 2 --undo-depth 1 --text", input: input)
+      == CommandResult { stdout, stderr }
+  })
+}
+
+test "--min-note folds a hint's notes, and leaves its summary alone" with scenarios {
+  stdout = """
+    Puzzle hall, version 1 (a.jsonl, line 1)
+    Solved 2 of 2 plays. Cut 10 of 17 moves, around lever (6), at (4).
+    Level hall
+      right
+      right
+        ~ lines 3-9: cut 6 moves (3 round trips) around at
+      open
+    Kept 3 of 9 moves.
+
+    """
+  with_tool(() => {
+    record("a.jsonl", [
+      start,
+      right(1),
+      lever_down,
+      lever_up,
+      right(2),
+      right(3),
+      right(4),
+      left(3),
+      left(2),
+      open_door,
+    ])
+    record("b.jsonl", [
+      start,
+      lever_down,
+      lever_up,
+      lever_down,
+      lever_up,
+      right(1),
+      right(2),
+      right(3),
+      open_door,
+    ])
+    expect run_command("--best won --min-note 3 --text a.jsonl b.jsonl") == CommandResult { stdout }
+  })
+}
