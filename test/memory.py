@@ -44,9 +44,9 @@ PADDINGS = {
 }
 
 
-def peak_memory(turn, turn_count):
+def peak_memory(turn, turn_count, *options):
     decoration = ["--ignore-cell", "fx:*", "--ignore-piece", "dust"]
-    command = [os.environ["PROGRAM"], "--window", "500", *decoration]
+    command = [os.environ["PROGRAM"], "--window", "500", *decoration, *options]
     child = subprocess.Popen(command, stdin=subprocess.PIPE, stdout=subprocess.DEVNULL, text=True)
     with child.stdin as recording:
         recording.write(START)
@@ -59,6 +59,11 @@ def peak_memory(turn, turn_count):
 for name, turn in TURNS.items():
     short, long = peak_memory(turn, 50_000), peak_memory(turn, 400_000)
     assert long <= short * 1.25, "%s: memory grew from %d to %d" % (name, short, long)
+
+# Every note is small, so they all wait for the level's end.
+small_detour = lambda n: [move(n, 1), UNDO, move("at", n)]
+short, long = (peak_memory(small_detour, count, "--min-note", "2") for count in (50_000, 400_000))
+assert long <= short * 1.25, "small notes: memory grew from %d to %d" % (short, long)
 
 lean_turn = lambda n: [move("at", '["crate",%d]' % n)]
 lean = peak_memory(lean_turn, 2000)
