@@ -46,3 +46,4 @@
 - Levels are compared as they're written, so `1`, `1.0` and `"1"` are three levels, and the order of an object's names counts.
 - In a text summary, counts have commas, those of `stuck` included. Versions and line numbers don't.
 - Small notes that are still waiting to be folded when a run stops early aren't written, just as held moves aren't.
+- An N that doesn't fit in a signed 64-bit integer is a bad option, for `--min-note` as for `--window`.

@@ -28,6 +28,7 @@ The `up` and `down` stay because they flipped a switch. Without `--text`, the re
 | `--ignore-cell PATTERN` | Cells with such a name are decoration, such as `steps` or `'fx:*'`. |
 | `--ignore-piece PATTERN` | Such pieces are decoration, such as `footprint` or `'facing-*'`. |
 | `--distinct PATTERN` | Such pieces aren't interchangeable, as when `key#1` only opens `door#1`. |
+| `--min-note N` | Fold notes of fewer than N moves into the next of N or more. See below. |
 | `--text` | Print for a person to read. |
 
 The options with patterns can be repeated. A pattern matches a whole name, and `*` and `?` are wildcards, which `\` escapes. `--ignore-piece` sees a piece without its number. `--distinct` tries it both ways, so `key`, `'key#*'` and `'key#1'` all protect `key#1`.
@@ -63,6 +64,24 @@ It has the same format, without decoration or the numbers of interchangeable pie
 `after` counts the kept moves before it, `lines` gives its first and last lines in the recording, and `around` names up to three cells that the cut `moves` changed most. That's exact if they changed at most 1,000 different cells. Past that it's an estimate, which can miss the busiest.
 
 A run that exits with 1 finishes its output with `{"type":"error","line":4}`, or with `--text`, `Stopped at line 4.` That's the line that it refused. The moves that it still held aren't written. An `error` line in a recording is refused, so trimming such output again fails too. A failed read gets no `error` line.
+
+## Folding small notes
+With `--min-note N`, where N is a whole number of at least 1, a note is *small* if it would have had fewer than N `moves`. Undos and restarts don't count. A small note is folded into its level's next note that isn't small:
+
+- Its `moves`, `round_trips`, `undos` and `restarts` are added to that note's.
+- That note's `lines` begin at the first line of the earliest note that's folded into it, so they may span kept moves.
+- That note keeps its place, its `after` and its `around`.
+
+Small notes stay small even if together they reach N. Those that no larger note follows make one closing note, just before the level's `end` line, so every move is still counted. It may have fewer than N moves. Its `after` is all the kept moves, and its `around` is that of the last note in it. With `--min-note 3`, the first example ends like this:
+
+```text
+  right
+  right
+    ~ lines 13-14: cut 1 move (1 undo) around 2,1 2,2
+Kept 5 of 12 moves.
+```
+
+Only notes change. With `--best`, a hint's notes are folded as it's printed, so the choice of hint and the summary, `stuck` included, stay the same.
 
 ## Picking hints
     tmp/trim-wandering --best won playtests/*.jsonl
@@ -125,7 +144,7 @@ Of the command:
 - A line that can't be parsed or followed gives a nonzero exit code, and no more of the replay is written after it.
 - If the exit code is 1, the last entry that was handed over for printing is an error with the refused line's number, and with `--best` its file.
 - The two limits, and whether undos are trusted, are as the options gave them.
-- A run that succeeds has followed every event that it read and ended each file's last level. Without `--best`, it has handed each entry over for printing.
+- A run that succeeds has followed every event that it read and ended each file's last level. Without `--best`, it has handed each entry over for printing, or with `--min-note` for folding.
 
 Of `--best`:
 
@@ -135,6 +154,14 @@ Of `--best`:
 - A hint is one play's whole replay, which starts in its puzzle's position and ends solved. No solved play of that puzzle ranks above it, and no earlier one ties with it. A puzzle lacks a hint only if none of its plays was solved.
 - A summary's `plays`, `solved`, `played` and `cut` are the totals of its puzzle's plays, and each cell in `stuck` has just the moves that their notes credit to it.
 - A run that succeeds has handed each puzzle over for printing, in order, with all of its hint's entries.
+
+Of `--min-note`:
+
+- Each entry of a replay or a hint is folded once, in order and with the N that was given, and just what comes out is handed over for printing. Without the option, nothing is folded.
+- A note of fewer than N moves only comes out just before an `end` line, so it never interrupts the kept moves.
+- Every entry that isn't a note comes out unchanged, in order and at once.
+- At each `end` line, the notes that came out count as many moves as those that went in.
+- A note that isn't small comes out in its place, and leaves no small ones waiting.
 
 Of reading:
 
@@ -149,9 +176,10 @@ These are only tested:
 - Parsing the options, splitting the input into lines, and printing an entry or a summary as JSON or text.
 - The rest of parsing a line, including finding a piece's number, that a start keeps all its cells, and that a cell keeps all its meaningful pieces and nothing else. test/large_lines.py tries 160,000 cells, 300,000 pieces and names of 5 MB.
 - That a refusal's exit code is 1, and not some other failure's.
-- Which note a cut move is counted in, and a note's other fields.
+- Which note a cut move is counted in, and a note's other fields, folded or not.
+- That `--min-note` leaves the exit code, the warnings, the summaries and the choice of hints as they were.
 - Which cells `stuck` lists and in what order, a summary's `file` and `line`, and the warnings of late restarts.
 - Rule 4 of NOTES.md as it's worded, on whole replays. The proofs above cover its steps, one at a time.
 - Memory in bytes. test/memory.py compares short recordings with long ones, and lean lines with padded ones. test/large_round.py compares few plays with many.
 
-The tests compare the replays of generated recordings, some of several levels, with a model that keeps full positions. They compare the output of `--best` on generated rounds with a model that keeps every play. They play games whose undo skips bumps or takes back restarts, and expect a true replay or a refusal. They also replay a trimmed 200,000-line game of Sokoban by the game's own rules. Overflow and indexes are checked at run time where the compiler can't rule them out, and it isn't proved that a run ends.
+The tests compare the replays of generated recordings, some of several levels, with a model that keeps full positions. They compare the output of `--best` on generated rounds with a model that keeps every play, and that of `--min-note` with a model that folds the output of a run without it. They play games whose undo skips bumps or takes back restarts, and expect a true replay or a refusal. They also replay a trimmed 200,000-line game of Sokoban by the game's own rules. Overflow and indexes are checked at run time where the compiler can't rule them out, and it isn't proved that a run ends.
