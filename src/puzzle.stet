@@ -95,6 +95,7 @@ fn add_credits(edit credits: Map<Text, Int>, entries: [Entry]) {
   }
 
   for index, entry in entries {
+    // Each cell has gained just what the notes so far credit to it.
     invariant every cell: Text {
       (credits.get(cell) else 0)
         == ((old credits).get(cell) else 0) + credit(entries[..index], cell)
