@@ -122,7 +122,13 @@ What's written can't be cut any more:
 - An undo that goes deeper than `--undo-depth` stops the run.
 
 ## What's proved, and what's tested
-Apart from those of reading, the proofs begin with the events that were read, with just their meaningful cells, and end with the entries that are handed over for printing. src/game.stet defines what a move, an undo and a restart mean, and `is_replay_of` in src/viewer.stet what a true replay is. These hold for any events and limits, as long as the program doesn't crash or run out of memory.
+An *event* is a line of the recording once it's been read, with just its meaningful cells. An *entry* is a line of the replay before it's printed. Most of the proofs are about how events become entries. They hold for any events and limits, as long as the program doesn't crash or run out of memory. src/game.stet defines what a move, an undo and a restart mean, and src/viewer.stet what a true replay is.
+
+The rules below share one gap. Each stage is proved, but some of what joins the stages is only tested:
+
+- That your options reach each stage unchanged, and that the file that's opened is the one you named.
+- That held moves and waiting small notes are kept from one line to the next, and counted plays from one file to the next.
+- Printing as JSON or text, and that a failed write gives a nonzero exit code.
 
 Of each level's finished replay, as someone would see it who followed its entries, late restarts included:
 
@@ -134,30 +140,30 @@ Of each level's finished replay, as someone would see it who followed its entrie
 Of the trimming:
 
 - The window cuts a stretch only if every cell is back as it was, and never holds an uncut round trip. A hash collision can't change either.
-- Until a level's last move has reached the window, a move leaves it only when it's full and another is due.
-- After each line, no more moves are held than the two limits allow, and no note's counts hold more than 1,000 cells.
+- A move leaves the window to be written only when the window is full and another move needs room, or when the level is over.
+- After each line, no more moves wait to be trimmed than `--window` and `--undo-depth` allow, and no note's counts hold more than 1,000 cells.
 - A restart stays in the replay just when a move of its attempt has been written.
 
 Of the command:
 
 - An event is refused in just four cases: it's outside a level, it's an undo deeper than `--undo-depth`, it's an unclear undo without `--trust-undos`, or it's an undo or a restart whose `cells` lead to the wrong position.
 - A line that can't be parsed or followed gives a nonzero exit code, and no more of the replay is written after it.
-- If the exit code is 1, the last entry that was handed over for printing is an error with the refused line's number, and with `--best` its file.
-- The two limits, and whether undos are trusted, are as the options gave them.
-- A run that succeeds has followed every event that it read and ended each file's last level. Without `--best`, it has handed each entry over for printing, or with `--min-note` for folding.
+- If the exit code is 1, the last entry is an error with the refused line's number, and with `--best` its file.
+- Trimming uses the `--window`, `--undo-depth` and `--trust-undos` that it's given.
+- A run that succeeds has followed every event that it read and ended each file's last level. Without `--best`, it has sent each entry to be printed, or with `--min-note` to be folded.
 
 Of `--best`:
 
 - Each file is trimmed once, in the order given, and no summary or hint is written until all of them have been.
-- Every entry of their replays is passed to the round. Each goes into one play, in order, and a play is counted as soon as it ends. That a play holds only one level is checked as each is made.
+- Every entry of their replays goes into one play, in order, and a play is counted as soon as it ends. That a play holds only one level is checked as each is made.
 - Every play, and each of its moves, is counted in exactly one puzzle, which has its level and starting position. No two puzzles share both. They stay in order of first appearance, and a level's versions are numbered in that order.
 - A hint is one play's whole replay, which starts in its puzzle's position and ends solved. No solved play of that puzzle ranks above it, and no earlier one ties with it. A puzzle lacks a hint only if none of its plays was solved.
 - A summary's `plays`, `solved`, `played` and `cut` are the totals of its puzzle's plays, and each cell in `stuck` has just the moves that their notes credit to it.
-- A run that succeeds has handed each puzzle over for printing, in order, with all of its hint's entries.
+- A run that succeeds has sent each puzzle to be printed, in order, with its whole hint.
 
 Of `--min-note`:
 
-- Each entry of a replay or a hint is folded once, in order and with the N that was given, and just what comes out is handed over for printing. Without the option, nothing is folded.
+- Each entry of a replay or a hint goes through folding once, in order, and just what comes out is sent to be printed. Without the option, nothing is folded.
 - A note of fewer than N moves only comes out just before an `end` line, so it never interrupts the kept moves.
 - Every entry that isn't a note comes out unchanged, in order and at once.
 - At each `end` line, the notes that came out count as many moves as those that went in.
@@ -165,21 +171,21 @@ Of `--min-note`:
 
 Of reading:
 
-- Each line that the input gives is passed whole to the parser, with all the patterns that the options gave. It's skipped only if it's blank, a note or a `puzzle` line.
-- No meaningful cell that a move, an undo or a restart lists is left out of its event.
-- A cell or a piece is judged to be decoration just when one of its option's patterns matches it. Any other piece keeps its number if a `--distinct` pattern matches it.
+- Each line is passed whole to the parser, with all of the options' patterns. It's skipped only if it's blank, a note or a `puzzle` line.
+- No meaningful cell that a move, an undo or a restart lists is left out of its event. That its contents are read correctly is only tested.
+- A cell is judged to be decoration just when an `--ignore-cell` pattern matches its name. So is a piece, just when an `--ignore-piece` pattern matches it without its number.
 - Dropping a piece's number removes nothing but a `#` and digits from its end.
-- A piece that a `--distinct` pattern matches never counts as another piece.
+- Unless it's decoration, a piece that a `--distinct` pattern matches keeps its number, and is never judged to be another piece.
 
-These are only tested:
+These are also only tested:
 
-- Parsing the options, splitting the input into lines, and printing an entry or a summary as JSON or text.
-- The rest of parsing a line, including finding a piece's number, that a start keeps all its cells, and that a cell keeps all its meaningful pieces and nothing else. test/large_lines.py tries 160,000 cells, 300,000 pieces and names of 5 MB.
+- Parsing the options, and splitting the input into lines.
+- The rest of parsing a line: that a good line is accepted, a piece's number is found, decoration is left out, a start keeps its cells, and a cell keeps its meaningful pieces as they were judged. test/large_lines.py tries 160,000 cells, 300,000 pieces and names of 5 MB.
 - That a refusal's exit code is 1, and not some other failure's.
 - Which note a cut move is counted in, and a note's other fields, folded or not.
 - That `--min-note` leaves the exit code, the warnings, the summaries and the choice of hints as they were.
 - Which cells `stuck` lists and in what order, a summary's `file` and `line`, and the warnings of late restarts.
-- Rule 4 of NOTES.md as it's worded, on whole replays. The proofs above cover its steps, one at a time.
+- That a whole replay is left with no round trip that fits in the window (rule 4 of NOTES.md). The proofs above cover only the window's contents at each step.
 - Memory in bytes. test/memory.py compares short recordings with long ones, and lean lines with padded ones. test/large_round.py compares few plays with many.
 
 The tests compare the replays of generated recordings, some of several levels, with a model that keeps full positions. They compare the output of `--best` on generated rounds with a model that keeps every play, and that of `--min-note` with a model that folds the output of a run without it. They play games whose undo skips bumps or takes back restarts, and expect a true replay or a refusal. They also replay a trimmed 200,000-line game of Sokoban by the game's own rules. Overflow and indexes are checked at run time where the compiler can't rule them out, and it isn't proved that a run ends.
