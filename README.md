@@ -128,7 +128,7 @@ The rules below share one gap. Each stage is proved, but some of what joins the 
 
 - That your options reach each stage unchanged, and that the file that's opened is the one you named.
 - That held moves and waiting small notes are kept from one line to the next, and counted plays from one file to the next.
-- Printing as JSON or text, and that a failed write gives a nonzero exit code.
+- Printing as JSON or text. The exit code for a failed write is tested only on a refused recording.
 
 Of each level's finished replay, as someone would see it who followed its entries, late restarts included:
 
