@@ -23,3 +23,29 @@ Each of these was seen, and is as the documents allow, but could hurt a user.
 7. **The ceiling on memory is high.** README.md's worst case did reach 1.4 GB with the default limits.
 
 The gaps that the owner has already settled behave as described: `paint#000000` to `paint#008000` is cut without `--distinct`, `--trust-undos` can keep a move that the game undid, and a recording that stops between lines looks complete.
+
+## 2027-01-08, second review, at 4bdaddc
+**No bug was found.**
+
+### What was tried
+All of it ran on the built program, and was chosen to look where the first review didn't.
+
+- 5,000 playtests of a game with a switch, a gate and carried gems. Each event logged the whole board, shuffled and with decoration, and skipped lines were mixed in. Each replay was played by the game's own rules. No kept move began a round trip of up to `--window` moves, each cut line lay in just one note, whose counts of moves, undos and restarts matched its lines, and `--best` agreed.
+- Patterns with commas, dashes, slashes, brackets, backslashes and accents, empty ones, and 50 stars against a name of 100,000 letters. One name escaped in two ways, strings that look like lists or `null`, a recording inside a move's input, CR-only lines and a tail of NULs.
+- Named pipes, `<(…)`, `/dev/stdin`, `..` through a link, slow non-blocking pipes, a terminal, a reset socket, stop signals in mid-level, and a full, closed or merged standard error.
+- 80,000 files with only 64 descriptors (0.6 s). Windows and boards of 72 sizes near where a table might grow (under 0.5 s each). Ten times as many varied plays, or moves of growing length, up to 709 MB of input, with no real growth in memory. The slowest runs were 900 patterns on 100,000 moves (15 s), and 10,000 restarts on 10,000 cells (6 s), a cost that the owner has accepted.
+
+### For the owner to decide
+Each of these was seen, and could hurt a user, but an owner could fairly want it.
+
+1. **Bumps are credited to an unrelated cell.** Bump a locked door 40 times (`"cells":{}`), then pull a lever and undo that. The note is of 41 moves `around lever`, and `stuck` says `lever (41)`, though one move touched it. Without the lever, `stuck` is empty. Should moves that changed nothing be left out of `stuck`?
+2. **README.md's `--ignore-piece 'facing-*'` breaks a game in which turning is a move.** After `turn` and a winning `forward`, the hint is just `forward`, which would walk the wrong way. README.md warns of the like for `--distinct`, but not here. If facing is kept as a cell, it can take over `stuck`: five laps of four squares give only `facing (16)`, and no square.
+3. **The `cells` of an `end` line are dropped without a word.** With `{"type":"end","cells":{"won":true}}`, `--best won` reports the play as unsolved, and exits with 0. Every other kind of event has its `cells` applied or checked.
+4. **Moves after the win stay in a hint, and count against it.** A tester who wins in one move and then takes two steps loses to one who wins in two.
+5. **A replay doesn't remember `--distinct`.** Trim a trade of `key#1` for `key#2` with `--distinct key`, then read that replay with just `--text`. The trade is cut, so the text differs from what the game would load.
+
+Three smaller things:
+
+- NOTES.md says that a second `-` is empty. At a terminal it waits for another end of input, as `cat - -` does.
+- A byte-order mark before a later line is accepted, as when files are joined, but is refused if that line is otherwise blank.
+- A second `end`, or a `restart` after an `end`, is refused with "a level has to begin with a start line". So one retry from a victory screen can stop a whole round of `--best`.
