@@ -6,6 +6,7 @@ import server/scenarios { CommandResult, run_command, start_command, write_file 
 const start = `{"type":"start","level":"hall","cells":{"at":0}}`
 const undo = `{"type":"undo"}`
 const restart = `{"type":"restart"}`
+const end_line = `{"type":"end"}`
 
 fn step(to: Int) -> Text {
   `{"type":"move","move":"go","cells":{"at":TO}}`.replace("TO", "{to}")
@@ -570,8 +571,11 @@ test "only a final position whose goal holds just true is solved" with scenarios
     `{"type":"move","move":"up","cells":{"at":2,"won":[true]}}`,
   ])
   stdout = """
-    Puzzle hall, version 1 (-, line 1)
-    Solved 0 of 4 plays. Cut 5 of 7 moves, around lever (2), at (1), bell (1).
+    Puzzle hall, version 1 (-, line 4)
+    Solved 1 of 5 plays. Cut 4 of 7 moves, around lever (2), at (1), bell (1).
+    Level hall
+      open
+    Kept 1 of 1 move.
     Puzzle yard, version 1 (-, line 17)
     Solved 1 of 2 plays. Cut 0 of 3 moves.
     Level yard
@@ -1095,5 +1099,135 @@ test "--min-note changes a run's output as the model does, and nothing else" wit
       expect run_command("{options} --min-note {size}", input: input)
         == CommandResult { stdout: expected_folding(plain.stdout, size), stderr: plain.stderr }
     }
+  })
+}
+
+const right_to_win = `{"type":"move","move":"right","cells":{"at":2,"won":true}}`
+
+test "trying again after a win keeps the solution, with an end line or without" with scenarios {
+  solution = lines([lever_down, lever_up, right(1), right_to_win])
+  input = "{start}\n{solution}{restart}\n"
+    + "{start.replace("hall", "yard")}\n{solution}{end_line}\n{restart}\n"
+    + lines([start.replace("hall", "attic"), right(1), right_to_win, undo, restart])
+  stdout = """
+    Puzzle hall, version 1 (-, line 1)
+    Solved 1 of 2 plays. Cut 2 of 4 moves, around lever (2).
+    Level hall
+        ~ lines 2-3: cut 2 moves (1 round trip) around lever
+      right
+      right
+    Kept 2 of 4 moves.
+    Puzzle yard, version 1 (-, line 7)
+    Solved 1 of 2 plays. Cut 2 of 4 moves, around lever (2).
+    Level yard
+        ~ lines 8-9: cut 2 moves (1 round trip) around lever
+      right
+      right
+    Kept 2 of 4 moves.
+    Puzzle attic, version 1 (-, line 14)
+    Solved 0 of 1 play. Cut 2 of 2 moves, around at (2).
+
+    """
+  with_tool(() => {
+    expect run_command("--best won --text", input: input) == CommandResult { stdout }
+  })
+}
+
+test "a retry is never a late restart, and its play starts on its line" with scenarios {
+  stdout = lines([
+    `{"type":"puzzle","level":"hall","version":1,"file":"a.jsonl","line":6,"plays":2,"solved":2,"played":5,"cut":0,"stuck":[]}`,
+    start,
+    `{"type":"move","move":"jump","line":7,"cells":{"at":4,"won":true}}`,
+    `{"type":"end","played":1,"kept":1}`,
+  ])
+  with_tool(() => {
+    record("a.jsonl", [
+      start,
+      right(1),
+      right(2),
+      right(3),
+      `{"type":"move","move":"right","cells":{"at":4,"won":true}}`,
+      `{"type":"restart","cells":{"at":0,"won":null}}`,
+      `{"type":"move","move":"jump","cells":{"at":4,"won":true}}`,
+    ])
+    expect run_command("--best won --window 1 a.jsonl") == CommandResult { stdout }
+  })
+}
+
+test "without --best, only a restart after an end line is a retry" with scenarios {
+  input = lines([start, right(1), right_to_win, end_line, "", restart])
+    + lines([right(1), right_to_win, restart, right_to_win.replace("right", "jump")])
+  stdout = lines([
+    start,
+    `{"type":"move","move":"right","line":2,"cells":{"at":1}}`,
+    `{"type":"move","move":"right","line":3,"cells":{"at":2,"won":true}}`,
+    `{"type":"end","played":2,"kept":2}`,
+    start,
+    `{"type":"note","after":0,"lines":[7,9],"moves":2,"round_trips":0,"undos":0,"restarts":1,"around":["at","won"]}`,
+    `{"type":"move","move":"jump","line":10,"cells":{"at":2,"won":true}}`,
+    `{"type":"end","played":3,"kept":1}`,
+  ])
+  with_tool(() => {
+    expect run_command("", input: input) == CommandResult { stdout }
+  })
+}
+
+test "an undo without cells is refused when it reaches back to a retry" with scenarios {
+  input = lines([start, right(1), right_to_win, restart, undo])
+  with_tool(() => {
+    expect run_command("--best won --text", input: input) == CommandResult {
+      exit_code: 1,
+      stdout: "Stopped at line 5 of -.\n",
+      stderr: "trim-wandering: -: line 5: {unclear_undo}\n",
+    }
+  })
+}
+
+test "a retry's cells have to lead from the final position to the first" with scenarios {
+  solution = lines([start, right(1), right_to_win])
+  retry = with_cells(restart, `{"at":0}`)
+  reason = "this restart's cells don't put back the level's first position"
+  with_tool(() => {
+    expect run_command("--text", input: solution + lines([end_line, retry])) == CommandResult {
+      exit_code: 1,
+      stdout: "Level hall\n  right\n  right\nKept 2 of 2 moves.\nStopped at line 5.\n",
+      stderr: "trim-wandering: line 5: {reason}\n",
+    }
+
+    expect run_command("--best won --text", input: solution + retry) == CommandResult {
+      exit_code: 1,
+      stdout: "Stopped at line 4 of -.\n",
+      stderr: "trim-wandering: -: line 4: {reason}\n",
+    }
+  })
+}
+
+test "a retry repeats its level's start line, with the cells in the same order" with scenarios {
+  first = `{"type":"start","level":{"n":1.0},"cells":{"won":true,"z":"key#1","a":null,"at":0}}`
+  attempt = lines([`{"type":"move","move":"take","cells":{"z":null,"a":1}}`])
+  with_tool(() => {
+    expect run_command("", input: "{first}\n{attempt}{end_line}\n{restart}")
+      == run_command("", input: "{first}\n{attempt}{end_line}\n{first}")
+
+    // This level is solved from the start, so each restart is a retry.
+    expect run_command("--best won", input: "{first}\n{attempt}{restart}\n{restart}")
+      == run_command("--best won", input: "{first}\n{attempt}{first}\n{first}")
+  })
+}
+
+test "only a start or a restart may follow an end line, and no file begins with a retry"
+    with scenarios {
+  with_tool(() => {
+    for event in [win, undo, end_line] {
+      expect run_command("", input: lines([start, end_line, event])) == refused(
+        lines([start, `{"type":"end","played":0,"kept":0}`]),
+        3,
+        "a level has to begin with a start line",
+      )
+    }
+
+    record("a", [start, win, end_line])
+    expect run_command("--best won --text a -", input: restart).stdout
+      == "Stopped at line 1 of -.\n"
   })
 }
