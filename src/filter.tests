@@ -231,7 +231,13 @@ fn Model.pass_on(edit self, window: Int) {
   @window.truncate(first)
 }
 
-fn model_of(steps: [Step], positions: [Position], limits: Limits, lines_before: Int) -> Model {
+fn model_of(
+  steps: [Step],
+  positions: [Position],
+  limits: Limits,
+  lines_before: Int,
+  is_retry: Bool,
+) -> Model {
   var model = Model { lines_before }, standing = 0, kept_before_attempt = 0
   for index, step in steps {
     line = index + 2
@@ -242,7 +248,7 @@ fn model_of(steps: [Step], positions: [Position], limits: Limits, lines_before: 
           standing -= 1
           move.from == move.to
         } else {
-          steps[..index].any(earlier => earlier is :restart(_))
+          is_retry or steps[..index].any(earlier => earlier is :restart(_))
         }
 
         if is_unclear and listed is :no_cells and not limits.trusts_undos {
@@ -309,10 +315,15 @@ fn Model.gap(self, steps: [Step], positions: [Position], first: Int, last: Int) 
   entries
 }
 
-fn expected_outcome(playtest: Playtest, limits: Limits, lines_before: Int = 0) -> Outcome {
+fn expected_outcome(
+  playtest: Playtest,
+  limits: Limits,
+  lines_before: Int = 0,
+  is_retry: Bool = false,
+) -> Outcome {
   steps = playtest.steps
   positions = positions_of(playtest)
-  model = model_of(steps, positions, limits, lines_before) catch problem {
+  model = model_of(steps, positions, limits, lines_before, is_retry) catch problem {
     return :refused(problem)
   }
 
@@ -374,6 +385,35 @@ test "nothing carries over from one level to the next" (
       }
 
       log.append(log_of(playtest, lines_before: log.size))
+    }
+
+    expect trim(log, limits) == expected
+  }
+}
+
+test "a restart after an end line begins the level again, as a start line would" (
+  first_a: Contents,
+  attempts: [(Listed, List<Step>); 3],
+  window: SmallLimit,
+  undo_depth: SmallLimit,
+) {
+  for limits in both_ways(Limits { window, undo_depth }) {
+    var log = List<Text>(), expected = Outcome.replay([]), ended_at: Position? = none
+    for (listed, steps) in attempts {
+      playtest = Playtest { first_a, steps, has_end_line: true }
+      if expected is :replay(earlier) {
+        next = expected_outcome(playtest, limits, log.size, is_retry: ended_at is not none)
+        expected = if next is :replay(more) { :replay(earlier + more) } else { next }
+      }
+
+      positions = positions_of(playtest)
+      var attempt = log_of(playtest, lines_before: log.size)
+      if ended_at is some(from) {
+        attempt[0] = back_line("restart", listed, from, positions[0])
+      }
+
+      log.append(attempt)
+      ended_at = positions.last()
     }
 
     expect trim(log, limits) == expected

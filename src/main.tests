@@ -658,10 +658,26 @@ test "a puzzle line is skipped without --best too" with scenarios {
   })
 }
 
-// Generated rounds. The model takes each replay from a run without --best, and works out the rest
-// from what the testers did.
-type Act = left | right | lever | win | lose | undo | restart
+// Generated rounds. The model takes each replay from a run without --best, in which a start line
+// stands for each retry, and works out the rest from what the testers did.
+type Act = left | right | lever | win | lose | undo | restart | end
 data Session { is_yard: Bool, is_moved: Bool, acts: List<Act> }
+
+// An end isn't drawn, since only a restart may follow it.
+fn random_acts(edit rng: random.Rng, fewer_than: Size) -> List<Act> {
+  choices = Act.all.filter(act => act is not :end)
+  without_deep_undos(List.filled_by(rng.below(fewer_than), _ => choices[rng.below(choices.size)]))
+}
+
+fn with_some_ends(edit rng: random.Rng, acts: [Act]) -> List<Act> {
+  var logged = List<Act>()
+  for act in acts {
+    if act is :restart and rng.below(4) == 0 { logged.push(:end) }
+    logged.push(act)
+  }
+
+  logged
+}
 
 fn Session.level(self) -> Str {
   if @is_yard { "yard" } else { "hall" }
@@ -677,6 +693,7 @@ fn Session.log(self) -> List<Text> {
     :lose => win.replace("true", "false")
     :undo => undo
     :restart => restart
+    :end => end_line
   })
 }
 
@@ -693,19 +710,37 @@ fn Session.is_solved(self) -> Bool {
   standing.last_where(act => act is :win | :lose) is :win
 }
 
+// Splits the session at its retries.
+fn Session.plays(self) -> List<Session> {
+  var plays = List<Session>(), play = Session { ..self, acts: [] }
+  for act in @acts {
+    if act is :restart and (play.acts.last() is :end or play.is_solved()) {
+      plays.push(replace(edit play, Session { ..self, acts: [] }))
+    } else {
+      play.acts.push(act)
+    }
+  }
+
+  plays + [play]
+}
+
 data Trimmed { session: Session, file: Text, line: Int, replay: List<Text> }
 
 fn Trimmed.of_type(self, kind: Str) -> List<Text> {
   @replay.filter(line => line.starts_with("\{\"type\":\"{kind}\""))
 }
 
-fn Trimmed.played(self) -> Int { @session.acts.count(act => act is not (:undo | :restart)) }
+fn Trimmed.played(self) -> Int {
+  @session.acts.count(act => act is not (:undo | :restart | :end))
+}
 
 fn record_and_trim(file: Text, sessions: [Session], options: Str) -> List<Trimmed> {
   record(file, sessions.flat_map(session => session.log()))
-  var rest = run_command("{options} {file}").stdout.lines().map(line => "{line}")
+  split = sessions.flat_map(session => session.plays())
+  input = lines(split.flat_map(session => session.log()))
+  var rest = run_command(options, input: input).stdout.lines().map(line => "{line}")
   var plays = List<Trimmed>(), line = 1
-  for session in sessions {
+  for session in split {
     end = rest.find_where(text => text.contains(`"end"`)) else panic("each level ends")
     later = rest.split_off(end + 1)
     plays.push(Trimmed { session, file, line, replay: replace(edit rest, later) })
@@ -759,11 +794,11 @@ fn expected_round(plays: [Trimmed]) -> Text {
 test "a round's output is the model's, and can be read again" with scenarios {
   var rng = random.new(each(0..30))
   files = List.filled_by(3, _ => List.filled_by(rng.below(7), _ => {
-    acts = List.filled_by(rng.below(12), _ => Act.all[rng.below(Act.all.size)])
+    acts = random_acts(edit rng, fewer_than: 12)
     Session {
       is_yard: rng.below(2) == 0,
       is_moved: rng.below(2) == 0,
-      acts: without_deep_undos(acts),
+      acts: with_some_ends(edit rng, acts),
     }
   }))
 
@@ -1085,9 +1120,9 @@ test "--min-note changes a run's output as the model does, and nothing else" wit
   var rng = random.new(each(0..20))
   input = List
     .filled_by(4, _ => {
-      acts = List.filled_by(rng.below(40), _ => Act.all[rng.below(Act.all.size)])
+      acts = random_acts(edit rng, fewer_than: 40)
       is_yard = rng.below(2) == 0
-      lines(Session { is_yard, is_moved: false, acts: without_deep_undos(acts) }.log())
+      lines(Session { is_yard, is_moved: false, acts }.log())
     })
     .join("")
 
