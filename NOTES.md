@@ -1,7 +1,7 @@
 # Notes
 
 ## Open questions
-- **With `--min-note`, what becomes of small notes that no larger note follows in their level?** Dropping them would break rule 5, leaving them in place rule 12, and folding them into an earlier note rule 6. So they make one closing note, just before the level's `end` line, however few its moves. Its `after` is all the kept moves, its `lines` span theirs, and its `around` is that of the last of them.
+None.
 
 ## Rules that must always hold
 1. My replay ends in the position that the playtest ended in.
@@ -17,6 +17,7 @@
 11. With `--best`, nothing goes to standard output until every file has been read, apart from the `error` line of a refused run.
 12. With `--min-note N`, no note of fewer than N moves interrupts my replay's kept moves.
 13. `--min-note` changes only notes. Every other line of output, and the exit code, are as they'd be without it.
+14. With `--best`, restarting from a solved position never loses that solution.
 
 ## Other rules
 - A restart can't be undone. A game that allows it should log the restart as an ordinary move.
@@ -24,7 +25,7 @@
 - An undo with nothing to take back does nothing, and is counted in a note, unless it's refused as unclear.
 - An undo whose `cells` lists only decoration still has `cells`, so it isn't unclear.
 - An undo that's too deep is reported as that, even if the move that it would take back was a bump.
-- A restart that comes too late to cut stays in the replay, and an undo that's too deep stops the run.
+- A restart that comes too late to cut stays in the replay unless it's a retry, and an undo that's too deep stops the run.
 - Digits after a `#` are a piece's number, and only count if `--distinct` names the piece.
 - A level needs no `end` line, so a recording that stops between two lines is taken as complete.
 - A note's `around` may be an estimate once its moves have changed more than 1,000 different cells.
@@ -41,8 +42,9 @@
 - If a refused run can't write its `error` line, it exits as for any failed write, and not with 1.
 - A line that repeats a name, or has half of a surrogate pair, counts as damaged.
 - With `--best`, the first failure in reading order ends the run. So a refused line exits with 1 even if a later file is missing.
+- A retry that's refused for its `cells` begins no play, so no `start` line is written for it.
 - A file that's given twice is counted twice. `-` may stand among the files, and a second `-` is empty.
-- A play whose goal cell is `true` from the start is solved without a move.
+- A play whose goal cell is `true` from the start is solved without a move, so with `--best` each restart from there adds a solved play.
 - Levels are compared as they're written, so `1`, `1.0` and `"1"` are three levels, and the order of an object's names counts.
 - In a text summary, counts have commas, those of `stuck` included. Versions and line numbers don't.
 - Small notes that are still waiting to be folded when a run stops early aren't written, just as held moves aren't.

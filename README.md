@@ -53,6 +53,7 @@ One JSON object on each line. Other fields, such as a time, are skipped.
 - `undo` and `restart` may have `cells` too. They're checked against the board, which catches a game that means something else by them.
 - An undo takes back the latest logged move, even a bump, and can't take back a restart. Games differ there, so an undo whose `cells` is missing or null is *unclear* if that move changed no meaningful cell, or if there's no move to take back and the level has had a restart. It's refused, unless you give `--trust-undos` to say that your game's undo works this way. One with `"cells":{}` is never unclear.
 - `end` is optional, since the next `start` or the end of the input also ends a level. So a recording that stops between two lines is taken as complete.
+- Only a `start` or a `restart` may follow an `end`. Such a restart is a *retry*, and with `--best`, so is one that's made from a solved position. A retry begins the level again, with the same `level` and starting position, as a `start` on its line would. It's in no note, and never comes too late. Its `cells` are still checked, and an undo that reaches back to it is still unclear.
 
 ## The replay
 It has the same format, without decoration or the numbers of interchangeable pieces. Each move has its `line` in the recording. A level finishes with an `end` line, so a replay without one is incomplete. All that was cut between two kept moves makes one note:
@@ -88,12 +89,13 @@ Only notes change. With `--best`, a hint's notes are folded as it's printed, so 
 
 Each file is trimmed on its own, in the order given and with all the other options. Standard input is called `-`.
 
-- A *play* is one level of one recording. It's *solved* if the cell named exactly CELL holds just `true` in its final position.
+- A *play* is one level of one recording, from its `start` or a retry. It's *solved* if the cell named exactly CELL holds just `true` in its final position. So an undone win doesn't count, and moves after a win do.
+- A restart while CELL holds just `true` is a retry. The play finishes there, solved, as if the game had logged `end` first.
 - Plays are of the same *puzzle* if they have the same `level` and starting position. Decoration, the order of cells and the numbers of interchangeable pieces don't count.
 - Puzzles go in order of first appearance. Those that share a `level` are its *versions*, numbered from 1.
 - A puzzle's *hint* is the replay of its best solved play. One with no restart left in it beats any with one. Then the fewest kept moves wins, then the fewest played, then the first read.
 
-Each puzzle gets a summary. Its hint follows, if it has one, just as trimming that file alone would print it.
+Each puzzle gets a summary. Its hint follows, if it has one, just as trimming that file alone would print it if each retry came after an `end`.
 
 ```json
 {"type":"puzzle","level":"hall","version":1,"file":"b.jsonl","line":1,"plays":3,"solved":2,"played":14,"cut":8,"stuck":[{"cell":"at","moves":5},{"cell":"lever","moves":2}]}
@@ -106,7 +108,7 @@ Puzzle hall, version 1 (b.jsonl, line 1)
 Solved 2 of 3 plays. Cut 8 of 14 moves, around at (5), lever (2).
 ```
 
-`file` and `line` locate the start of the hint's play, or of the first play if none was solved. `played` and `cut` total the moves of all the plays. For `stuck`, each of their notes credits its `moves` to the first cell of its `around`. Up to three cells are listed, most moves first, with ties in order of name. A `puzzle` line in a recording is skipped, so this output can be read again.
+`file` and `line` locate the `start` or the retry that began the hint's play, or the first play if none was solved. `played` and `cut` total the moves of all the plays. For `stuck`, each of their notes credits its `moves` to the first cell of its `around`. Up to three cells are listed, most moves first, with ties in order of name. A `puzzle` line in a recording is skipped, so this output can be read again.
 
 Nothing goes to standard output until every file has been read. If a line is refused, the only output is `{"type":"error","file":"b.jsonl","line":4}`, or `Stopped at line 4 of b.jsonl.` Messages and warnings name the file too. These exit with 2 and print no output: a file that can't be read, a CELL that `--ignore-cell` matches, and several files without `--best`.
 
@@ -118,7 +120,7 @@ A move waits until it's too old to undo, then in the window, and then it's writt
 What's written can't be cut any more:
 
 - A return to a position from before the window is kept, though the round trips inside it are cut. With `-w 3`, a walk through 0, 1, 2, 3, 2, 1, 0 leaves 0, 1, 0, because its first move was written to make room for its fourth.
-- A restart that comes after some of its attempt has been written stays in the replay, with a warning.
+- A restart that comes after some of its attempt has been written stays in the replay, with a warning, unless it's a retry.
 - An undo that goes deeper than `--undo-depth` stops the run.
 
 ## What's proved, and what's tested

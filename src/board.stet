@@ -10,7 +10,7 @@ pub type Changes = Map<Text, Text>
 
 // Empty cells aren't stored, so a board doesn't grow as a piece travels over it.
 pub type Board {
-  cells: Map<Text, Text> = Map(),
+  pub readonly cells: Map<Text, Text> = Map(),
   pub readonly fingerprint: u64 = 0,  // Different positions seldom share one.
 }
   claim every _, contents in @cells { contents != empty }
@@ -43,6 +43,9 @@ pub fn Board.new(cells: Changes) -> Board {
 }
 
 pub fn Board.at(self, cell: Str) -> Str { @cells.get(cell) else empty }
+
+// Whether the cell holds just `true`.
+pub fn Board.is_true(self, cell: Str) -> Bool { @at(cell) == "true" }
 
 pub fn Board.matches(self, other: Board) -> Bool {
   claim result == is_same(self, other)

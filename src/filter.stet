@@ -6,26 +6,42 @@ import ./problem { Problem }
 import ./recording { Event }
 import ./replay { Entry }
 import ./trimmer { Limits }
-import ./viewer { is_replay_of }
+import ./viewer { is_replay_of, is_solution, looks_same }
 
-pub type Filter { pub readonly limits: Limits, pub readonly level: Level? = none }
-  claim if @level is some(level) { level.is_caught_up() and level.trimmer.limits == @limits }
-  claim every method except [current] { @limits == old @limits }
+pub type Filter {
+  pub readonly limits: Limits,
+  pub readonly goal: Text?,           // The cell that says whether a level is solved.
+  pub readonly level: Level? = none,  // It's kept after its end line, since a retry may follow.
+  pub readonly has_ended: Bool = false,
+}
+  claim if @level is some(level) {
+    (@has_ended or level.is_caught_up()) and level.trimmer.limits == @limits
+  }
+  claim every method except [current] { @limits == old @limits and @goal == old @goal }
 
 pub spec fn Filter.can_follow(self, event: Event) -> Bool {
   level = @level else return event is :start(_, _)
   match event {
-    :undo(cells) => not level.is_undo_too_deep()
+    :start(_, _) => true
+    :move(_, _) | :end => not @has_ended
+    :undo(cells) => not @has_ended
+      and not level.is_undo_too_deep()
       and not level.lacks_cells(cells)
       and level.agrees(cells, level.game().after_undo())
     :restart(cells) => level.agrees(cells, level.game().after_restart())
-    :start(_, _) | :move(_, _) | :end => true
   }
+}
+
+// Whether the event is a restart that begins a new play.
+pub spec fn Filter.is_retry(self, event: Event) -> Bool {
+  event is :restart(_)
+    and @level is some(level)
+    and (@has_ended or (@goal is some(goal) and level.game().now.at(goal) == "true"))
 }
 
 pub spec fn after_event(game: Game, line: Int, event: Event) -> Game {
   match event {
-    :start(_, cells) => new_game(cells)
+    :start(_, cells) => new_game(cells, is_retry: false)
     :move(input, cells) => game.after_move(line, input, cells)
     :undo(_) => game.after_undo()
     :restart(_) => game.after_restart()
@@ -35,8 +51,11 @@ pub spec fn after_event(game: Game, line: Int, event: Event) -> Game {
 
 // Whether these entries complete a true replay of the current level, or are empty if there's none.
 pub spec fn Filter.is_ended_by(self, entries: [Entry]) -> Bool {
-  level = @level else return entries.size == 0
-  is_replay_of(level.entries + entries, level.game())
+  if @level is some(level) and not @has_ended {
+    is_replay_of(level.entries + entries, level.game())
+  } else {
+    entries.size == 0
+  }
 }
 
 // Whether the last entry begins a new level, and those before it end the old one.
@@ -45,55 +64,103 @@ pub spec fn is_start(
   now: Filter,
   name: Text,
   cells: Changes,
+  is_retry: Bool,
   entries: [Entry],
 ) -> Bool {
   entries.last() is some(start)
     and now.level is some(level)
+    and not now.has_ended
     and was.is_ended_by(entries[..entries.size - 1])
     and identical(start, :start(name, cells))
     and identical(level.entries, [start])
-    and identical(level.game(), new_game(cells))
+    and identical(level.game(), new_game(cells, is_retry))
 }
 
-pub fn Filter.new(limits: Limits) -> Filter { Filter { limits } }
+pub fn Filter.new(limits: Limits, goal: Text? = none) -> Filter { Filter { limits, goal } }
 
 // Follows one event, and returns the entries that no longer have to wait.
 pub fn Filter.follow(edit self, line: Int, take event: Event) -> List<Entry> {
   claim succeeds == (old self).can_follow(old event)
 
   // Within a level, the game takes the event's step, and the level's replay grows by the result.
-  claim if succeeds and old event is not (:start(_, _) | :end) {
+  claim if succeeds
+      and old event is not (:start(_, _) | :end)
+      and not (old self).is_retry(old event) {
     old @level is some(was)
       and @level is some(now)
+      and not @has_ended
       and identical(now.game(), after_event(was.game(), line, old event))
       and identical(now.entries, was.entries + result)
   }
 
-  claim if succeeds and old event is :end { (old self).is_ended_by(result) and @level is none }
+  claim if succeeds and old event is :end {
+    (old self).is_ended_by(result)
+      and @has_ended
+      and old @level is some(was)
+      and @level is some(now)
+      and now.name == was.name
+      and identical(now.game(), was.game())
+  }
+
   claim if old event is :start(name, cells) {
-    succeeds and is_start(old self, self, name, cells, result)
+    succeeds and is_start(old self, self, name, cells, is_retry: false, entries: result)
+  }
+
+  // A retry is a start of the same level, from the same position.
+  claim if succeeds and (old self).is_retry(old event) {
+    old @level is some(was)
+      and result.last() is :start(_, cells)
+      and looks_same(:changed(:blank, cells), was.game().start)
+      and is_start(old self, self, was.name, cells, is_retry: true, entries: result)
+  }
+
+  // Restarting from a solved position never loses the solution.
+  claim if succeeds
+      and old event is :restart(_)
+      and old @level is some(was)
+      and not old @has_ended {
+    if @goal is some(goal) and was.game().now.at(goal) == "true" {
+      result.size > 0 and is_solution(was.entries + result[..result.size - 1], goal)
+    }
   }
 
   if @level is none and event is not :start(_, _) { fail Problem.no_level }
+  if @has_ended and event is not (:start(_, _) | :restart(_)) { fail Problem.no_level }
 
   match take event {
-    :start(name, cells) => @start_level(name, cells)
+    :start(name, cells) => @start_level(name, cells, is_retry: false)
     :move(input, cells) => @current().play(line, input, cells)
     :undo(cells) => {
       @current().undo(line, cells)
       []
     }
+    :restart(cells) if @has_ended or @is_solved() => @retry(cells)
     :restart(cells) => @current().restart(line, cells)
     :end => @end_level()
   }
 }
 
-fn Filter.start_level(edit self, take name: Text, take cells: Changes) -> List<Entry> {
-  claim is_start(old self, self, old name, old cells, result)
+fn Filter.is_solved(self) -> Bool { @goal is some(goal) and @current().is_solved(goal) }
+
+fn Filter.retry(edit self, cells: Changes?) -> List<Entry> {
+  level = @current()
+  level.check_restart(cells)
+  @start_level(level.name, level.trimmer.start.cells, is_retry: true)
+}
+
+fn Filter.start_level(
+  edit self,
+  take name: Text,
+  take cells: Changes,
+  is_retry: Bool,
+) -> List<Entry> {
+  claim is_start(old self, self, old name, old cells, is_retry, result)
 
   var entries = @end_level()
-  (level, start) = Level.start(name, cells, @limits)
+  @level = none  // So that two levels' boards are never in memory together.
+  (level, start) = Level.start(name, cells, @limits, is_retry)
   @level = level
+  @has_ended = false
   entries.push(start)
   entries
 }
@@ -107,10 +174,11 @@ pub fn Filter.finish(take self) -> List<Entry> {
 
 // Returns the rest of the current level, if there is one.
 fn Filter.end_level(edit self) -> List<Entry> {
-  claim (old self).is_ended_by(result) and @level is none
+  claim (old self).is_ended_by(result)
 
-  level = @level.take() else return []
-  level.finish()
+  if @level is none or @has_ended { return [] }
+  @has_ended = true
+  @current().finish()
 }
 
 fn Filter.current(self) -> edit Level { @level else panic("a level has begun") }

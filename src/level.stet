@@ -8,19 +8,24 @@ import ./trimmer { Limits, Trimmer, UndoTooDeep }
 import ./viewer { are_among, are_at, is_replay_of, is_unfinished, looks_same, noted_moves, watch }
 
 pub type Level {
+  pub readonly name: Text,
   pub readonly trimmer: Trimmer,
   played: Int = 0,
   kept: Int = 0,
-  pub readonly entries: ProofOnly<List<Entry>>,  // All that it has returned so far.
+  // Its replay so far, without a last note or an end.
+  pub readonly entries: ProofOnly<List<Entry>>,
 }
   claim is_unfinished(@entries)
+  claim @entries.first() is :start(name, _) and name == @name
   claim watch(@entries).start.is_on(@trimmer.start)
   claim watch(@entries).now.is_on(@trimmer.replayed())
   claim are_at(watch(@entries).moves, @trimmer.game.moves, @trimmer.given())
   claim @trimmer.has_left_window == (watch(@entries).attempt_size > 0)
   claim @played == @trimmer.game.move_count and @kept == watch(@entries).moves.size
   claim @kept + noted_moves(@entries) + @trimmer.accounted() == @played
-  claim every method { @trimmer.limits == old @trimmer.limits }
+  claim every method {
+    @name == old @name and @trimmer.limits == old @trimmer.limits
+  }
 
 pub spec fn Level.game(self) -> Game { @trimmer.game }
 
@@ -47,14 +52,19 @@ pub spec fn Level.agrees(self, cells: Changes?, next: Game) -> Bool {
 }
 
 // Returns the level and its first entry.
-pub fn Level.start(take name: Text, take cells: Changes, limits: Limits) -> (Level, Entry) {
+pub fn Level.start(
+  take name: Text,
+  take cells: Changes,
+  limits: Limits,
+  is_retry: Bool,
+) -> (Level, Entry) {
   claim identical(result.1, :start(old name, old cells)) and identical(result.0.entries, [result.1])
-  claim identical(result.0.game(), new_game(old cells))
+  claim identical(result.0.game(), new_game(old cells, is_retry))
   claim result.0.is_caught_up() and result.0.trimmer.limits == limits
 
-  trimmer = Trimmer(cells, limits)
+  trimmer = Trimmer(cells, limits, is_retry)
   start = Entry.start(name, cells)
-  (Level { trimmer, entries: proof_only([start]) }, start)
+  (Level { name, trimmer, entries: proof_only([start]) }, start)
 }
 
 pub fn Level.play(edit self, line: Int, take input: Text, take cells: Changes) -> List<Entry> {
@@ -113,26 +123,39 @@ pub fn Level.restart(edit self, line: Int, cells: Changes?) -> List<Entry> {
     }
   }
 
-  if cells is some(logged) and not @trimmer.is_restart(logged) { fail Problem.wrong_restart }
+  @check_restart(cells)
   entries: List<Entry> = if @trimmer.restart(line) { [:restart(line)] } else { [] }
   @entries = proof_only(@entries + entries)
   entries
 }
 
-pub fn Level.finish(take self) -> List<Entry> {
+pub fn Level.check_restart(self, cells: Changes?) {
+  claim if @agrees(cells, @game().after_restart()) { succeeds } else { fails :wrong_restart }
+
+  if cells is some(logged) and not @trimmer.is_restart(logged) { fail Problem.wrong_restart }
+}
+
+pub fn Level.is_solved(self, goal: Text) -> Bool {
+  claim result == (@game().now.at(goal) == "true")
+
+  @trimmer.history.end.is_true(goal)
+}
+
+// Returns the rest of the replay. The level keeps its first and final positions, for a retry.
+pub fn Level.finish(edit self) -> List<Entry> {
   claim is_replay_of(old @entries + result, (old self).game())
+  claim identical(@game(), (old self).game())
 
   var entries = @due_entries(is_level_over: true)
-  Level { trimmer, played, kept, .. } = take self
-  if note_of(trimmer.abandon(), after: kept) is some(note) { entries.push(note) }
-  entries.push(:end(played, kept))
+  if note_of(@trimmer.last_detour(), after: @kept) is some(note) { entries.push(note) }
+  entries.push(:end(@played, @kept))
   entries
 }
 
 fn Level.due_entries(edit self, is_level_over: Bool) -> List<Entry> {
   claim identical(@entries, old @entries + result) and identical(@game(), (old self).game())
   claim if is_level_over {
-    looks_same(watch(@entries).now, @game().now)
+    looks_same(watch(@entries).now, @game().now) and @trimmer.holds_no_move()
   } else {
     @trimmer.history.moves.size == min(old @trimmer.history.moves.size, @trimmer.limits.undo_depth)
   }
@@ -151,7 +174,7 @@ fn Level.add_next_move(edit self, edit entries: List<Entry>, is_level_over: Bool
   claim is_level_over or undoable <= @trimmer.history.moves.size <= old @trimmer.history.moves.size
   claim result
     or if is_level_over {
-      looks_same(watch(@entries).now, @game().now)
+      looks_same(watch(@entries).now, @game().now) and @trimmer.holds_no_move()
     } else {
       @trimmer.history.moves.size == undoable
     }

@@ -84,11 +84,12 @@ spec fn is_all_followed() -> Bool {
 
 // Trims one recording. As entries come due, `receive` gets them and the latest line's number.
 fn trim(file: cli.FileOrDash?, options: Options, receive: fn([Entry], Int) fails io.Error) {
-  // One filter sees the whole recording, with the limits that were asked for. A second filter, or
+  // One filter sees the whole recording, with the options that were given. A second filter, or
   // an extra finish, could drop the moves that were being held.
   claim Filter.new.calls.size <= 1 and Filter.finish.calls.size <= 1
-  claim before Filter.new(limits) {
-    limits.window == options.window
+  claim before Filter.new(limits, goal) {
+    goal == options.best
+      and limits.window == options.window
       and limits.undo_depth == (options.undo_depth else options.window)
       and limits.trusts_undos == options.trust_undos
   }
@@ -135,7 +136,7 @@ fn trim(file: cli.FileOrDash?, options: Options, receive: fn([Entry], Int) fails
 
   meant = options.meaning()
   name = if options.best is none { none } else { some(name_of(file)) }
-  var filter = Filter(options.limits()), line = 0
+  var filter = Filter(options.limits(), options.best), line = 0
   io.reader_or_stdin(file?.path()).each_line(bytes => {
     // Each line is parsed whole.
     claim recording.read_event(bytes) called

@@ -1,11 +1,12 @@
-// One level of one recording, once it's been trimmed. All that's known of a play comes from its
-// replay, so a hint can't be called solved unless following it solves the level.
+// One level of one recording, from its start or a retry, once it's been trimmed. All that's known
+// of a play comes from its replay, so a hint can't be called solved unless following it solves the
+// level.
 import ./board { Board }
 import ./game { Game }
 import ./replay { Entry }
 import ./viewer { is_replay_of, noted_moves, watch }
 
-// Where a play's start line is.
+// Where a play's start line or retry is.
 pub data Origin { file: Text, line: Int }
 
 pub type Play {
@@ -34,7 +35,7 @@ pub fn Play.new(take origin: Origin, take entries: List<Entry>, goal: Text) -> P
   :start(level, cells) = entries[0] else panic("a replay begins with its start")
   :end(played, kept) = entries[entries.size - 1] else panic("a replay finishes with its end")
   start = Board(cells)
-  is_solved = final_position(entries, start).at(goal) == "true"
+  is_solved = final_position(entries, start).is_true(goal)
   has_restart = entries.any(entry => entry is :restart(_))
   Play { origin, level, start, played, kept, has_restart, is_solved, entries, goal }
 }

@@ -37,7 +37,7 @@ pub type Trail {
   pub readonly start: ProofOnly<Board>,
   pub readonly moves: Deque<Move>,
   pub readonly end: Board,
-  detour: Detour = Detour(),  // What has been cut since the last move.
+  pub readonly detour: Detour = Detour(),  // What has been cut since the last move.
 }
   claim if @moves.size == 0 { is_same(@start, @end) }
   claim if @moves.size > 0 { is_same(@start, @moves[0].from) }

@@ -78,8 +78,12 @@ pub spec fn Trimmer.after_undo(self) -> Board {
 // How many moves are held, or have been cut and are waiting for their note.
 pub spec fn Trimmer.accounted(self) -> Int { @window.trail.accounted() + @history.accounted() }
 
-pub fn Trimmer.new(cells: Changes, limits: Limits) -> Trimmer {
-  claim identical(result.game, new_game(cells)) and result.limits == limits
+pub spec fn Trimmer.holds_no_move(self) -> Bool {
+  @history.moves.size == 0 and @window.trail.moves.size == 0
+}
+
+pub fn Trimmer.new(cells: Changes, limits: Limits, is_retry: Bool = false) -> Trimmer {
+  claim identical(result.game, new_game(cells, is_retry)) and result.limits == limits
   claim is_same(result.played(), result.start) and is_same(result.replayed(), result.start)
   claim result.accounted() == 0 and result.given().size == 0 and not result.has_left_window
 
@@ -89,7 +93,8 @@ pub fn Trimmer.new(cells: Changes, limits: Limits) -> Trimmer {
     history: Trail(start),
     window: Window(start),
     start,
-    game: proof_only(new_game(cells)),
+    has_restarted: is_retry,
+    game: proof_only(new_game(cells, is_retry)),
   }
 }
 
@@ -205,7 +210,7 @@ pub fn Trimmer.next_move(edit self, is_level_over: Bool) -> Move? {
   claim if result is none { is_same(@replayed(), (old self).replayed()) }
 
   // The finished replay ends where the player did.
-  claim if result is none and is_level_over { is_same(@replayed(), @played()) }
+  claim if result is none and is_level_over { is_same(@replayed(), @played()) and @holds_no_move() }
   claim if result is none { @history.moves.size <= @limits.undo_depth }
 
   // No move is lost or counted twice.
@@ -241,8 +246,18 @@ pub fn Trimmer.next_move(edit self, is_level_over: Bool) -> Move? {
   if is_level_over and @window.trail.moves.size > 0 { @release() } else { none }
 }
 
+// Returns what was cut after the replay's last move.
+pub fn Trimmer.last_detour(self) -> Detour {
+  proved require @holds_no_move()
+  claim result.moves == @accounted()
+
+  var detour = copy @window.trail.detour
+  detour.merge(@history.detour)
+  detour
+}
+
 // Returns all that came after the last move that was given out, as one detour.
-pub fn Trimmer.abandon(take self) -> Detour {
+fn Trimmer.abandon(take self) -> Detour {
   claim result.moves == (old self).accounted()
 
   Trimmer { history, window, .. } = take self

@@ -17,12 +17,17 @@ pub spec fn is_replay_of(entries: [Entry], game: Game) -> Bool {
     and kept + noted_moves(entries) == played
 }
 
+// Whether the entries are a finished replay that leaves the goal's cell true.
+pub spec fn is_solution(entries: [Entry], goal: Text) -> Bool {
+  entries.last() is :end(_, _) and watch(entries).now.at(goal) == "true"
+}
+
 // The game that these entries play out.
 pub spec fn watch(entries: [Entry]) -> Game {
   last = entries.last() else return Game {}
   earlier = watch(entries[..entries.size - 1])
   match last {
-    :start(_, cells) => new_game(cells)
+    :start(_, cells) => new_game(cells, is_retry: false)
     :move(line, input, cells) => earlier.after_move(line, input, cells)
     :restart(_) => earlier.after_restart()
     :note(_) | :end(_, _) | :error(_, _) => earlier
