@@ -1266,3 +1266,44 @@ test "only a start or a restart may follow an end line, and no file begins with 
       == "Stopped at line 1 of -.\n"
   })
 }
+
+const wrong_end = "this end's cells would change the position, so log the change on a move"
+
+test "an end line's cells may repeat the board or be decoration, but can't change it"
+    with scenarios {
+  input = lines([
+    `{"type":"start","level":"hall","cells":{"at":0,"box":"crate#1"}}`,
+    right(1),
+    right_to_win,
+    `{"type":"end","cells":{"at":2,"box":"crate#2","gap":null,"steps":2,"won":true}}`,
+    start.replace("hall", "yard"),
+    right(1),
+    `{"type":"end","cells":{"won":true}}`,
+  ])
+  with_tool(() => {
+    expect run_command("--text --ignore-cell steps", input: input) == CommandResult {
+      exit_code: 1,
+      stdout: "Level hall\n  right\n  right\nKept 2 of 2 moves.\nLevel yard\nStopped at line 7.\n",
+      stderr: "trim-wandering: line 7: {wrong_end}\n",
+    }
+
+    expect run_command("--best won --text --ignore-cell steps", input: input) == CommandResult {
+      exit_code: 1,
+      stdout: "Stopped at line 7 of -.\n",
+      stderr: "trim-wandering: -: line 7: {wrong_end}\n",
+    }
+  })
+}
+
+test "an end line's cells may be null, and are refused as an undo's are if they're damaged"
+    with scenarios {
+  before = lines([start, step(1)])
+  with_tool(() => {
+    expect run_command("", input: before + with_cells(end_line, "null"))
+      == run_command("", input: before)
+    for cells in ["[]", "false", `"won"`, `{"at":{}}`, `{"at":[[1]]}`] {
+      run = run_command("", input: before + with_cells(end_line, cells))
+      expect run.exit_code == 1 and run == run_command("", input: before + with_cells(undo, cells))
+    }
+  })
+}
