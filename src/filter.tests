@@ -50,8 +50,8 @@ fn changed_cells(from: Position, to: Position) -> Text {
   cells.join(",")
 }
 
-// An undo or a restart.
-fn back_line(kind: Str, listed: Listed, from: Position, to: Position) -> Text {
+// An undo, a restart or an end.
+fn checked_line(kind: Str, listed: Listed, from: Position, to: Position) -> Text {
   cells = match listed {
     :no_cells => return "\{\"type\":\"{kind}\"}"
     :changed_cells => changed_cells(from, to)
@@ -70,8 +70,8 @@ fn log_of(playtest: Playtest, lines_before: Int = 0, rule: UndoRule = UndoRule {
       :set_a(a) => move_line(line, "\"a\":{a.logged},\"clock\":{line}")
       :set_b(b) => move_line(line, "\"b\":{b.logged}")
       :set_both(a, b) => move_line(line, "\"a\":{a.logged},\"b\":{b.logged}")
-      :undo(listed) => back_line("undo", listed, positions[index], positions[index + 1])
-      :restart(listed) => back_line("restart", listed, positions[index], positions[index + 1])
+      :undo(listed) => checked_line("undo", listed, positions[index], positions[index + 1])
+      :restart(listed) => checked_line("restart", listed, positions[index], positions[index + 1])
     })
   }
 
@@ -409,7 +409,7 @@ test "a restart after an end line begins the level again, as a start line would"
       positions = positions_of(playtest)
       var attempt = log_of(playtest, lines_before: log.size)
       if ended_at is some(from) {
-        attempt[0] = back_line("restart", listed, from, positions[0])
+        attempt[0] = checked_line("restart", listed, from, positions[0])
       }
 
       log.append(attempt)
@@ -437,11 +437,33 @@ test "an undo or a restart is refused just when its cells lead somewhere else" (
     for b in [Contents.nothing, :crate, :key] {
       for listed in [Listed.changed_cells, :all_cells] {
         logged = Position { a: a.meant, b: b.meant }
-        last_line = back_line(kind, listed, positions[steps.size], logged)
+        last_line = checked_line(kind, listed, positions[steps.size], logged)
         outcome = run(log_of(playtest) + [last_line], trusting(limits_that_fit(playtest)))
         is_right = logged == positions[steps.size + 1]
         expect outcome.problem == if is_right { none } else { problem }
         expect outcome.replay.any(line => line.contains(`"end"`)) == is_right
+      }
+    }
+  }
+}
+
+test "an end line is refused just when its cells disagree with the board" (
+  first_a: Contents,
+  steps: List<Step>,
+) {
+  playtest = Playtest { first_a, steps }
+  limits = trusting(limits_that_fit(playtest))
+  now = positions_of(playtest)[steps.size]
+  for a in [Contents.nothing, :crate, :key] {
+    for b in [Contents.nothing, :crate, :key] {
+      for listed in [Listed.changed_cells, :all_cells] {
+        logged = Position { a: a.meant, b: b.meant }
+        outcome = run(log_of(playtest) + [checked_line("end", listed, now, logged)], limits)
+        if logged == now {
+          expect outcome == run(log_of(playtest), limits)
+        } else {
+          expect outcome.problem is not none and outcome.replay == [start_line(first_a.meant)]
+        }
       }
     }
   }
