@@ -18,6 +18,7 @@ None.
 12. With `--min-note N`, no note of fewer than N moves interrupts my replay's kept moves.
 13. `--min-note` changes only notes. Every other line of output, and the exit code, are as they'd be without it.
 14. With `--best`, restarting from a solved position never loses that solution.
+15. An `end` line whose cells disagree with the board is refused.
 
 ## Other rules
 - A restart can't be undone. A game that allows it should log the restart as an ordinary move.

@@ -53,6 +53,7 @@ One JSON object on each line. Other fields, such as a time, are skipped.
 - `undo` and `restart` may have `cells` too. They're checked against the board, which catches a game that means something else by them.
 - An undo takes back the latest logged move, even a bump, and can't take back a restart. Games differ there, so an undo whose `cells` is missing or null is *unclear* if that move changed no meaningful cell, or if there's no move to take back and the level has had a restart. It's refused, unless you give `--trust-undos` to say that your game's undo works this way. One with `"cells":{}` is never unclear.
 - `end` is optional, since the next `start` or the end of the input also ends a level. So a recording that stops between two lines is taken as complete.
+- An `end` may have `cells` that repeat the board or are decoration. It's refused if they're damaged or would change a meaningful cell, so log a win on the move that makes it.
 - Only a `start` or a `restart` may follow an `end`. Such a restart is a *retry*, and with `--best`, so is one that's made from a solved position. A retry begins the level again, with the same `level` and starting position, as a `start` on its line would. It's in no note, and never comes too late. Its `cells` are still checked, and an undo that reaches back to it is still unclear.
 
 ## The replay

@@ -23,12 +23,13 @@ pub spec fn Filter.can_follow(self, event: Event) -> Bool {
   level = @level else return event is :start(_, _)
   match event {
     :start(_, _) => true
-    :move(_, _) | :end => not @has_ended
+    :move(_, _) => not @has_ended
     :undo(cells) => not @has_ended
       and not level.is_undo_too_deep()
       and not level.lacks_cells(cells)
       and level.agrees(cells, level.game().after_undo())
     :restart(cells) => level.agrees(cells, level.game().after_restart())
+    :end(cells) => not @has_ended and level.agrees(cells, level.game())
   }
 }
 
@@ -45,7 +46,7 @@ pub spec fn after_event(game: Game, line: Int, event: Event) -> Game {
     :move(input, cells) => game.after_move(line, input, cells)
     :undo(_) => game.after_undo()
     :restart(_) => game.after_restart()
-    :end => game
+    :end(_) => game
   }
 }
 
@@ -84,7 +85,7 @@ pub fn Filter.follow(edit self, line: Int, take event: Event) -> List<Entry> {
 
   // Within a level, the game takes the event's step, and the level's replay grows by the result.
   claim if succeeds
-      and old event is not (:start(_, _) | :end)
+      and old event is not (:start(_, _) | :end(_))
       and not (old self).is_retry(old event) {
     old @level is some(was)
       and @level is some(now)
@@ -93,7 +94,7 @@ pub fn Filter.follow(edit self, line: Int, take event: Event) -> List<Entry> {
       and identical(now.entries, was.entries + result)
   }
 
-  claim if succeeds and old event is :end {
+  claim if succeeds and old event is :end(_) {
     (old self).is_ended_by(result)
       and @has_ended
       and old @level is some(was)
@@ -136,7 +137,10 @@ pub fn Filter.follow(edit self, line: Int, take event: Event) -> List<Entry> {
     }
     :restart(cells) if @has_ended or @is_solved() => @retry(cells)
     :restart(cells) => @current().restart(line, cells)
-    :end => @end_level()
+    :end(cells) => {
+      @current().check_end(cells)
+      @end_level()
+    }
   }
 }
 

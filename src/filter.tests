@@ -462,7 +462,7 @@ test "an end line is refused just when its cells disagree with the board" (
         if logged == now {
           expect outcome == run(log_of(playtest), limits)
         } else {
-          expect outcome.problem is not none and outcome.replay == [start_line(first_a.meant)]
+          expect outcome.problem is :wrong_end and outcome.replay == [start_line(first_a.meant)]
         }
       }
     }

@@ -46,7 +46,7 @@ pub spec fn Level.lacks_cells(self, cells: Changes?) -> Bool {
   cells is none and @game().is_undo_unclear() and not @trimmer.limits.trusts_undos
 }
 
-// Whether the cells of an undo or a restart, if it has any, take the player to the right position.
+// Whether the cells of an undo, a restart or an end, if it has any, give the right position.
 pub spec fn Level.agrees(self, cells: Changes?, next: Game) -> Bool {
   if cells is some(logged) { looks_same(:changed(@game().now, logged), next.now) } else { true }
 }
@@ -133,6 +133,14 @@ pub fn Level.check_restart(self, cells: Changes?) {
   claim if @agrees(cells, @game().after_restart()) { succeeds } else { fails :wrong_restart }
 
   if cells is some(logged) and not @trimmer.is_restart(logged) { fail Problem.wrong_restart }
+}
+
+// A change that no move made would be missing from the replay.
+pub fn Level.check_end(self, cells: Changes?) {
+  claim if @agrees(cells, @game()) { succeeds } else { fails :wrong_end }
+
+  logged = cells else return
+  if not @trimmer.history.end.real_changes(logged).is_empty() { fail Problem.wrong_end }
 }
 
 pub fn Level.is_solved(self, goal: Text) -> Bool {

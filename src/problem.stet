@@ -5,4 +5,5 @@ pub table Problem | message: LogLine {
   unclear_undo    | "it's unclear what this undo takes back, so log the undo's cells or use --trust-undos"
   wrong_undo      | "this undo's cells don't put back the position before the latest move"
   wrong_restart   | "this restart's cells don't put back the level's first position"
+  wrong_end       | "this end's cells would change the position, so log the change on a move"
 }

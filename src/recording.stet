@@ -10,7 +10,7 @@ pub type Event =
   | move(input: Text, cells: Changes)
   | undo(cells: Changes?)
   | restart(cells: Changes?)
-  | end
+  | end(cells: Changes?)
 
 // Whether `changes` names each meaningful cell that's logged in `cells`.
 spec fn has_every_cell(changes: Changes, cells: json.Members, meaning: Meaning) -> Bool {
@@ -42,11 +42,12 @@ pub fn read_event(line: [u8], meaning: Meaning) -> Event? {
   }
 
   claim if succeeds
-      and result is some(:move(_, cells) | :undo(some(cells)) | :restart(some(cells))) {
+      and result
+        is some(:move(_, cells) | :undo(some(cells)) | :restart(some(cells)) | :end(some(cells))) {
     has_every_cell(cells, json.parse(line).at("cells").entries(), meaning)
   }
 
-  claim if succeeds and result is some(:undo(cells) | :restart(cells)) {
+  claim if succeeds and result is some(:undo(cells) | :restart(cells) | :end(cells)) {
     (cells is not none) == json.parse(line).at("cells").has_value()
   }
 
@@ -64,7 +65,7 @@ pub fn read_event(line: [u8], meaning: Meaning) -> Event? {
     "move" => :move(read_label(record.at("move")), read_cells(record.at("cells"), meaning))
     "undo" => :undo(read_optional_cells(record.at("cells"), meaning))
     "restart" => :restart(read_optional_cells(record.at("cells"), meaning))
-    "end" => :end
+    "end" => :end(read_optional_cells(record.at("cells"), meaning))
     "note" | "puzzle" => none  // So that the output can be read as a recording.
     else => fail kind.error("must be start, move, undo, restart, end, note or puzzle")
   }

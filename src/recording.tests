@@ -13,7 +13,7 @@ test "each kind of line is read, and fields that the game adds are skipped" {
   expect event_of(`{"type":"undo","cells":{}}`) == :undo(Changes())
   expect event_of(`{"type":"undo","cells":{"camera":1}}`) == :undo(Changes())
   expect event_of(`{"type":"restart"}`) == :restart(none)
-  expect event_of(`{"type":"end"}`) == :end
+  expect event_of(`{"type":"end"}`) == :end(none)
   expect event_of(each(" ", `{"type":"note","after":2}`, `{"type":"puzzle","level":1}`)) is none
 }
 
