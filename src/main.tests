@@ -1307,3 +1307,52 @@ test "an end line's cells may be null, and are refused as an undo's are if they'
     }
   })
 }
+
+test "bumps into a door aren't blamed on a lever" with scenarios {
+  input = lines([start]) + "{bump}\n".repeat(40) + lines([lever_down, undo, win])
+  with_tool(() => {
+    expect run_command("--best won --text", input: input).stdout.lines()[1]
+      == "Solved 1 of 1 play. Cut 41 of 42 moves, around lever (1)."
+  })
+}
+
+test "stuck leaves out bumps however they're cut, though their notes count them" with scenarios {
+  input = lines([
+    start,
+    bump_up,
+    `{"type":"move","move":"up","cells":{"steps":2}}`,
+    step(0),
+    lever_down,
+    undo,
+    right(1),
+    step(5),
+    bump,
+    with_cells(undo, `{}`),
+    lever_down,
+    lever_up,
+    step(6),
+    bump,
+    step(1),
+    right_to_win,
+    start,
+    bump_up,
+    `{"type":"move","move":"ring","cells":{"bell":1}}`,
+    bump_up,
+    restart,
+  ])
+  stdout = """
+    Puzzle hall, version 1 (-, line 1)
+    Solved 1 of 2 plays. Cut 14 of 16 moves, around at (5), bell (1), lever (1).
+    Level hall
+        ~ lines 2-6: cut 4 moves (1 undo) around lever
+      right
+        ~ lines 8-15: cut 7 moves (2 round trips, 1 undo) around at lever
+      right
+    Kept 2 of 13 moves.
+
+    """
+  with_tool(() => {
+    expect run_command("--best won --text --ignore-cell steps", input: input)
+      == CommandResult { stdout }
+  })
+}
