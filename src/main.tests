@@ -697,9 +697,10 @@ fn Session.log(self) -> List<Text> {
   })
 }
 
-fn Session.is_solved(self) -> Bool {
+// The acts that haven't been undone or lost to a restart.
+fn standing_acts(acts: [Act]) -> List<Act> {
   var standing = List<Act>()
-  for act in @acts {
+  for act in acts {
     match act {
       :undo => standing.pop()
       :restart => standing.clear()
@@ -707,7 +708,24 @@ fn Session.is_solved(self) -> Bool {
     }
   }
 
-  standing.last_where(act => act is :win | :lose) is :win
+  standing
+}
+
+fn Session.is_solved(self) -> Bool {
+  standing_acts(@acts).last_where(act => act is :win | :lose) is :win
+}
+
+// Whether this act is a move that changed a cell.
+fn Session.is_change(self, index: Int) -> Bool {
+  before = standing_acts(@acts[..index])
+  walked = before.last_where(act => act is :left | :right)
+  match @acts[index] {
+    :left => walked is :right or (walked is none and not @is_moved)
+    :right => walked != Act.right
+    :win | :lose => before.last_where(act => act is :win | :lose) != @acts[index]
+    :lever => not before.has(:lever)
+    :undo | :restart | :end => false
+  }
 }
 
 // Splits the session at its retries.
@@ -752,11 +770,15 @@ fn record_and_trim(file: Text, sessions: [Session], options: Str) -> List<Trimme
 
 fn expected_puzzle(plays: [Trimmed], version: Int) -> Text {
   var credits = Map<Text, Int>(), cut = 0
-  for text in plays.flat_map(play => play.of_type("note")) {
-    note = json.parse(text)
-    cut += note.at("moves").int()
-    for cell in ["at", "lever", "won"] {
-      if text.contains("[\"{cell}\"") { credits.get_or_insert(cell, 0) += note.at("moves").int() }
+  for play in plays {
+    for text in play.of_type("note") {
+      note = json.parse(text)
+      cut += note.at("moves").int()
+      span = note.at("lines").items().map(line => line.int() - play.line - 1)
+      cell = note.at("around").items().first() else continue
+      for index in span[0]..=span[1] {
+        if play.session.is_change(index) { credits.increment(cell.text()) }
+      }
     }
   }
 
@@ -816,6 +838,39 @@ test "a round's output is the model's, and can be read again" with scenarios {
     again = run_command("--best won", input: best.stdout)
     expect again.exit_code == 0
     expect again.stdout.count(`"plays":1,"solved":1`) == best.stdout.count(`"end"`)
+  })
+}
+
+test "adding bumps anywhere in a round leaves stuck as it was" with scenarios {
+  var rng = random.new(each(0..20))
+  log = Session {
+    is_yard: false,
+    is_moved: false,
+    acts: random_acts(edit rng, fewer_than: 40),
+  }.log()
+
+  idle = [bump, `{"type":"move","move":"wait","cells":{"steps":1,"a":"dust","b":null}}`]
+  var bumpy = List<Text>()
+  for index, line in log {
+    bumpy.push(line)
+    for _ in 0..rng.below(3) {
+      bumpy.push(idle[rng.below(idle.size)])
+
+      // A later undo has to take back the same move as it did.
+      if log[index + 1..].first_where(later => later == undo or later == restart) == undo {
+        bumpy.push(undo)
+      }
+    }
+  }
+
+  options = "--best won --trust-undos --ignore-cell steps --ignore-piece dust"
+  with_tool(() => {
+    stuck = [log, bumpy].map(input => {
+      summary = run_command(options, input: lines(input)).stdout
+      json.parse(summary.lines()[0]).at("stuck").json()
+    })
+
+    expect stuck[0] == stuck[1]
   })
 }
 
