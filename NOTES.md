@@ -19,6 +19,7 @@ None.
 13. `--min-note` changes only notes. Every other line of output, and the exit code, are as they'd be without it.
 14. With `--best`, restarting from a solved position never loses that solution.
 15. An `end` line whose cells disagree with the board is refused.
+16. A move that changed no meaningful cell adds nothing to `stuck`.
 
 ## Other rules
 - A restart can't be undone. A game that allows it should log the restart as an ordinary move.

@@ -10,6 +10,7 @@ pub data Lines { first: Int, last: Int }
 pub type Detour {
   pub readonly lines: Lines? = none,  // The part of the recording that it covers.
   pub readonly moves: Int = 0,
+  pub readonly bumps: Int = 0,  // How many of the moves changed no cell.
   pub round_trips: Int = 0,
   pub readonly undos: Int = 0,
   pub readonly restarts: Int = 0,
@@ -23,7 +24,8 @@ pub fn Detour.new() -> Detour { Detour {} }
 pub fn Detour.of_round_trip() -> Detour { Detour { round_trips: 1 } }
 
 pub fn Detour.of_move(line: Int, changes: Changes) -> Detour {
-  Detour { lines: only(line), moves: 1, times_changed: Tally.of(changes) }
+  bumps = if changes.is_empty() { 1 } else { 0 }
+  Detour { lines: only(line), moves: 1, bumps, times_changed: Tally.of(changes) }
 }
 
 pub fn Detour.of_undo(line: Int) -> Detour { Detour { lines: only(line), undos: 1 } }
@@ -33,7 +35,7 @@ pub fn Detour.of_restart(line: Int) -> Detour { Detour { lines: only(line), rest
 fn only(line: Int) -> Lines { Lines { first: line, last: line } }
 
 pub fn Detour.merge(edit self, take other: Detour) {
-  claim @moves == old @moves + old other.moves
+  claim @moves == old @moves + old other.moves and @bumps == old @bumps + old other.bumps
 
   if other.lines is some(more) {
     known = @lines else more
@@ -41,6 +43,7 @@ pub fn Detour.merge(edit self, take other: Detour) {
   }
 
   @moves += other.moves
+  @bumps += other.bumps
   @round_trips += other.round_trips
   @undos += other.undos
   @restarts += other.restarts

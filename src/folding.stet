@@ -71,6 +71,7 @@ fn folded(earlier: Note?, note: Note) -> Note {
     ..note,
     lines: [small.lines[0], note.lines[1]],
     moves: small.moves + note.moves,
+    bumps: small.bumps + note.bumps,
     round_trips: small.round_trips + note.round_trips,
     undos: small.undos + note.undos,
     restarts: small.restarts + note.restarts,

@@ -9,7 +9,16 @@ fn move() -> Entry { :move(1, "1", Map()) }
 // Notes with a different `after` differ in their lines and cells too.
 fn note_at(after: Int, moves: Int) -> Note {
   lines = [10 * after, 10 * after + 5]
-  Note { after, lines, moves, round_trips: 1, undos: 20, restarts: 300, around: ["cell {after}"] }
+  Note {
+    after,
+    lines,
+    moves,
+    bumps: 0,
+    round_trips: 1,
+    undos: 20,
+    restarts: 300,
+    around: ["cell {after}"],
+  }
 }
 
 test "small notes stay small together, and fold into a note of exactly the minimum" {

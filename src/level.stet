@@ -201,7 +201,7 @@ fn add(take entry: Entry, edit entries: List<Entry>, edit all: ProofOnly<List<En
 
 fn note_of(detour: Detour, after: Int) -> Entry? {
   claim if result is some(entry) {
-    entry is :note(note) and note.moves == detour.moves
+    entry is :note(note) and note.moves == detour.moves and note.bumps == detour.bumps
   } else {
     detour.moves == 0
   }
@@ -211,6 +211,7 @@ fn note_of(detour: Detour, after: Int) -> Entry? {
     after,
     lines: [lines.first, lines.last],
     moves: detour.moves,
+    bumps: detour.bumps,
     round_trips: detour.round_trips,
     undos: detour.undos,
     restarts: detour.restarts,

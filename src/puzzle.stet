@@ -17,7 +17,9 @@ pub type Puzzle {
   solved: Int = 0,
   played: Int = 0,
   cut: Int = 0,
-  credits: Map<Text, Int> = Map(),  // For each cell, the moves of the notes that name it first.
+
+  // For each cell, the moves of the notes that name it first, apart from their bumps.
+  credits: Map<Text, Int> = Map(),
 
   // Every play that's been added, and which of them is the hint.
   pub readonly plays: ProofOnly<List<Play>> = proof_only([]),
@@ -45,7 +47,7 @@ spec fn is_best(plays: [Play], best: Int) -> Bool {
 
 spec fn credit(entries: [Entry], cell: Str) -> Int {
   entries.sum(entry => if entry is :note(note) and note.around.first() == cell {
-    note.moves
+    note.moves - note.bumps
   } else {
     0
   })
@@ -102,7 +104,7 @@ fn add_credits(edit credits: Map<Text, Int>, entries: [Entry]) {
     }
 
     if entry is :note(note) and note.around.first() is some(cell) {
-      credits.get_or_insert(cell, 0) += note.moves
+      credits.get_or_insert(cell, 0) += note.moves - note.bumps
     }
   }
 }

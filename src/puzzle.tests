@@ -3,7 +3,16 @@ import ./replay { Note }
 const win = Entry.move(2, "1", Map.of_pairs([("won", "true")]))
 
 fn note(moves: Int, around: List<Text> = []) -> Entry {
-  :note(Note { after: 0, lines: [2, 2], moves, round_trips: 0, undos: 0, restarts: 0, around })
+  :note(Note {
+    after: 0,
+    lines: [2, 2],
+    moves,
+    bumps: 0,
+    round_trips: 0,
+    undos: 0,
+    restarts: 0,
+    around,
+  })
 }
 
 // The plays start on lines 0, 1 and so on.

@@ -18,6 +18,7 @@ pub data Note {
   after: Int,       // How many of the replay's moves come before it.
   lines: [Int; 2],  // Its first and last lines in the recording.
   moves: MoveCount,
+  bumps: Int,  // How many of those changed no cell. It isn't printed.
   round_trips: Int,
   undos: Int,
   restarts: Int,

@@ -19,6 +19,7 @@ pub type Move {
   claim @from_fingerprint == @from.fingerprint
   claim leads_to(@from, @changes, @to)
   claim leads_to(@to, @reverse_changes, @from)
+  claim @changes.is_empty() == is_same(@from, @to)
   claim every cell, contents in @reverse_changes { contents != @to.at(cell) }
 
 // A move stays the same as more is cut before it.
@@ -104,6 +105,11 @@ pub fn Trail.take_back(edit self) {
   claim every i in 0..@moves.size { identical(@moves[i], (old @moves)[i]) }
   claim identical((old @moves).items(), @moves.items() + [old @moves[@moves.size - 1]])
   claim @accounted() == (old self).accounted()
+
+  // It's counted as a bump just when it left every cell as it was.
+  spec dropped = old @moves[@moves.size - 1]
+  spec bump = if is_same(dropped.from, dropped.to) { 1 } else { 0 }
+  claim @detour.bumps == old @detour.bumps + dropped.detour.bumps + bump
 
   move = @moves.pop_back() else panic("the trail isn't empty")
   @end.apply(move.reverse_changes)
