@@ -370,6 +370,10 @@ test "a reader that goes away ends the tool with 141" with scenarios {
 
 const win = `{"type":"move","move":"win","cells":{"won":true}}`
 
+fn none_solved(cell: Str) -> Text {
+  "trim-wandering: no play was solved, so check that {cell} is the cell that becomes true\n"
+}
+
 fn record(file: Str, log: [Text]) { write_file(file, lines(log)) }
 
 test "--best prints a summary, and then the hint as its own file's replay has it" with scenarios {
@@ -379,7 +383,7 @@ test "--best prints a summary, and then the hint as its own file's replay has it
     summary = `{"type":"puzzle","level":"hall","version":1,"file":"./b","line":2,"plays":3,"solved":2,"played":5,"cut":1,"stuck":[{"cell":"at","moves":1}]}`
     expect run_command("--best won a - ./b", input: start)
       == CommandResult { stdout: "{summary}\n{run_command("b").stdout}" }
-    expect run_command("--best won", input: "") == CommandResult {}
+    expect run_command("--best won", input: "") == CommandResult { stderr: none_solved("won") }
   })
 }
 
@@ -1409,5 +1413,17 @@ test "stuck leaves out bumps however they're cut, though their notes count them"
   with_tool(() => {
     expect run_command("--best won --text --ignore-cell steps", input: input)
       == CommandResult { stdout }
+  })
+}
+
+test "a misspelled or forgotten CELL gets a warning that names it" with scenarios {
+  log: List<Text> = [start, right(1), right_to_win]
+  stdout = "Puzzle hall, version 1 (-, line 1)\nSolved 0 of 1 play. Cut 0 of 2 moves.\n"
+  with_tool(() => {
+    record("a.jsonl", log)
+    for cell in ["wno", "a.jsonl", "has won"] {
+      expect run_command("--best '{cell}' --text", input: lines(log))
+        == CommandResult { stdout, stderr: none_solved(cell) }
+    }
   })
 }
