@@ -1427,3 +1427,24 @@ test "a misspelled or forgotten CELL gets a warning that names it" with scenario
     }
   })
 }
+
+test "a round is warned of once, just when it's all been read and no play was solved"
+    with scenarios {
+  yard = start.replace("hall", "yard")
+  files = ["empty", "unsolved", "undone", "solved", "retried", "refused", "missing"]
+  given = [each(files), each(files)]
+  with_tool(() => {
+    record("empty", [])
+    record("unsolved", [start, step(1), yard])
+    record("undone", [start, win, undo])
+    record("solved", [start, yard, yard, win, yard])
+    record("retried", [start, win, restart])
+    record("refused", [start, end_line, win])
+    run = run_command("--best won {given.join(" ")}")
+    if given.all(file => file is "empty" | "unsolved" | "undone") {
+      expect run.exit_code == 0 and run.stderr == none_solved("won")
+    } else {
+      expect not run.stderr.contains("no play")
+    }
+  })
+}
