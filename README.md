@@ -113,6 +113,8 @@ Solved 2 of 3 plays. Cut 8 of 14 moves, around at (5), lever (2).
 
 Nothing goes to standard output until every file has been read. If a line is refused, the only output is `{"type":"error","file":"b.jsonl","line":4}`, or `Stopped at line 4 of b.jsonl.` Messages and warnings name the file too. These exit with 2 and print no output: a file that can't be read, a CELL that `--ignore-cell` matches, and several files without `--best`.
 
+If every file was read and no play was solved, or there was none, a warning on standard error asks you to check CELL, in case it was misspelled or forgotten. The output and the exit code stay the same.
+
 Memory grows with the puzzles, the cells that their notes credit, their hints and the replay in progress, but not with the number of plays. A million plays of one puzzle took about 3 seconds and under 15 MB. A hint of two million moves took about 420 MB, and so did 300,000 small solved puzzles.
 
 ## The window

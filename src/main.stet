@@ -229,6 +229,11 @@ fn read_round(goal: Text, options: Options) -> Round {
   round
 }
 
+fn warn_of_none_solved(goal: Text) {
+  cell = system.unquoted_line(goal)
+  Log.line("trim-wandering: no play was solved, so check that {cell} is the cell that becomes true")
+}
+
 fn write_puzzles(puzzles: [Puzzle], options: Options, print: fn([u8]) fails io.Error) {
   claim before write_puzzle(puzzle, _, _) {
     identical(puzzles.get(write_puzzle.calls.size), some(puzzle))
@@ -321,8 +326,18 @@ fn run(options: Options, print: fn([u8]) fails io.Error) {
 
   claim if succeeds { write_puzzles returned _ or write_replay returned _ }
 
+  // A round gets one warning if it's been read and has no solved play, and otherwise none.
+  claim before warn_of_none_solved(goal) { goal == options.best }
+  claim if last read_round returned round and not round.puzzles.is_any_solved() {
+    warn_of_none_solved.calls.size == 1
+  } else {
+    warn_of_none_solved never called
+  }
+
   if options.best is some(goal) {
-    write_puzzles(read_round(goal, options).puzzles.list, options, print)
+    round = read_round(goal, options)
+    if not round.puzzles.is_any_solved() { warn_of_none_solved(goal) }
+    write_puzzles(round.puzzles.list, options, print)
   } else {
     write_replay(options.files.first(), options, print)
   }

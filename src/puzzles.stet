@@ -70,6 +70,12 @@ pub fn Puzzles.add(edit self, take play: Play) {
   }
 }
 
+pub fn Puzzles.is_any_solved(self) -> Bool {
+  claim result == any play in @plays { play.is_solved }
+
+  @list.any(puzzle => puzzle.hint is not none)
+}
+
 fn Puzzles.find(self, play: Play) -> Size? {
   claim if result is some(index) { index < @list.size }
   claim every index, puzzle in @list { puzzle.matches(play) == (result == index) }
