@@ -1,6 +1,7 @@
 // These tests run the real main on a simulated machine.
 import json
 import random
+import system
 import server/scenarios { CommandResult, run_command, start_command, write_file }
 
 const start = `{"type":"start","level":"hall","cells":{"at":0}}`
@@ -1445,6 +1446,18 @@ test "a round is warned of once, just when it's all been read and no play was so
       expect run.exit_code == 0 and run.stderr == none_solved("won")
     } else {
       expect not run.stderr.contains("no play")
+    }
+  })
+}
+
+test "a byte that isn't UTF-8 in a file's name is shown as U+FFFD" with scenarios {
+  file = system.decode_file_name(['a', 0xff, 'b'])
+  format = each("", "--text")
+  with_tool(() => {
+    for (log, exit_code) in [([start, win], 0), ([win, win], 1)] {
+      write_file(file, log.join("\n"))
+      run = run_command("--best won {format} {file}")
+      expect run.exit_code == exit_code and run.stdout.contains("a\u{fffd}b")
     }
   })
 }
