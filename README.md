@@ -111,7 +111,7 @@ Solved 2 of 3 plays. Cut 8 of 14 moves, around at (5), lever (2).
 
 `file` and `line` locate the `start` or the retry that began the hint's play, or the first play if none was solved. `played` and `cut` total the moves of all the plays. For `stuck`, each of their notes credits the first cell of its `around` with those of its moves that changed some meaningful cell. So a bump, or a move that changed only decoration, adds nothing. Up to three cells are listed, most moves first, with ties in order of name. A `puzzle` line in a recording is skipped, so this output can be read again.
 
-Nothing goes to standard output until every file has been read. If a line is refused, the only output is `{"type":"error","file":"b.jsonl","line":4}`, or `Stopped at line 4 of b.jsonl.` Messages and warnings name the file too. These exit with 2 and print no output: a file that can't be read, a CELL that `--ignore-cell` matches, and several files without `--best`.
+Nothing goes to standard output until every file has been read. If a line is refused, the only output is `{"type":"error","file":"b.jsonl","line":4}`, or `Stopped at line 4 of b.jsonl.` Messages and warnings about a line name its file too. In the output, each byte of a file's name that isn't UTF-8 is shown as U+FFFD. These exit with 2 and print no output: a file that can't be read, a CELL that `--ignore-cell` matches, and several files without `--best`.
 
 If every file was read and no play was solved, or there was none, a warning on standard error asks you to check CELL, in case it was misspelled or forgotten. The output and the exit code stay the same.
 

@@ -1,6 +1,7 @@
 // What a replay is made of, and how it's written.
 import json
 import printf
+import system
 import ./board { Changes }
 
 pub type Entry =
@@ -43,13 +44,27 @@ pub fn Entry.json(self) -> Text {
     :restart(line) => typed("restart").int("line", line)
     :end(played, kept) => typed("end").int("played", played).int("kept", kept)
     :error(none, line) => typed("error").int("line", line)
-    :error(some(file), line) => typed("error").text("file", file).int("line", line)
+    :error(some(file), line) => typed("error").text("file", shown_name(file)).int("line", line)
   }
 
   record.finish()
 }
 
 pub fn typed(kind: Str) -> json.Writer { json.object().text("type", kind) }
+
+// The command line gives a file's name with a private-use character for each byte that isn't UTF-8.
+// This shows each such byte as U+FFFD, as --text does, where utf8_lossy would merge some.
+pub fn shown_name(file: Str) -> Text {
+  bytes = system.raw_name_bytes(file)
+  var name = "", at = 0
+  while at < bytes.size {
+    (char, size) = bytes.decode_char(at) else ('\u{fffd}', 1)
+    name.push_char(char)
+    at += size
+  }
+
+  name
+}
 
 fn cells_json(cells: Changes) -> Text {
   members = cells.map((cell, contents) => "{json.quote(cell)}:{contents}")

@@ -2,7 +2,7 @@
 import json
 import printf
 import ./play { Origin }
-import ./replay { label, typed }
+import ./replay { label, shown_name, typed }
 
 // A cell that players wandered around, and how many of the cut moves are credited to it.
 pub data Stuck { cell: Text, moves: Int }
@@ -24,7 +24,7 @@ pub fn Summary.json(self) -> Text {
   typed("puzzle")
     .raw("level", @level)
     .int("version", @version)
-    .text("file", @origin.file)
+    .text("file", shown_name(@origin.file))
     .int("line", @origin.line)
     .int("plays", @plays)
     .int("solved", @solved)
