@@ -8,6 +8,7 @@ import subprocess
 START = '{"type":"start","level":1,"cells":{}}\n'
 UNDO = '{"type":"undo"}\n'
 RESTART = '{"type":"restart"}\n'
+END = '{"type":"end"}\n'
 
 
 def move(cell, contents):
@@ -21,6 +22,7 @@ TURNS = {
     "undos": lambda n: [move(n, 1), UNDO],
     "restarts": lambda n: [move(n, 1), RESTART],
     "levels": lambda n: [move(n, 1), START],
+    "retries": lambda n: [move(n, 1), END, RESTART],
     "no wandering": lambda n: [move(n + 1, 1), move(n, "null")],
     "a detour before each move": lambda n: [move(n, 1), move(n, "null"), move("at", n // 20)],
 }
@@ -64,6 +66,10 @@ for name, turn in TURNS.items():
 small_detour = lambda n: [move(n, 1), UNDO, move("at", n)]
 short, long = (peak_memory(small_detour, count, "--min-note", "2") for count in (50_000, 400_000))
 assert long <= short * 1.25, "small notes: memory grew from %d to %d" % (short, long)
+
+won_again = lambda n: [move(n, 1), move("won", "true"), RESTART]
+short, long = (peak_memory(won_again, count, "--best", "won") for count in (50_000, 400_000))
+assert long <= short * 1.25, "retries after wins: memory grew from %d to %d" % (short, long)
 
 lean_turn = lambda n: [move("at", '["crate",%d]' % n)]
 lean = peak_memory(lean_turn, 2000)
