@@ -39,13 +39,14 @@ None.
 - Numbers are compared as they're written, so `1` and `1.0` differ. Piece patterns only match strings.
 - A piece that matches both `--ignore-piece` and `--distinct` is decoration.
 - Blank lines, `note` lines and `puzzle` lines are skipped, so a replay or the output of `--best` can be read as a recording.
+- If a replay is read again with `--best`, a late restart in it is a retry when the moves written before it leave CELL `true`, even if the tester had since moved on and lost the win.
 - A damaged line stops the run, even if it's the last. What has been written by then stays, and the moves still held aren't written.
 - A failed read never gets an `error` line. Without `--best`, only the exit code and the message may show that later levels are missing.
 - If a refused run can't write its `error` line, it exits as for any failed write, and not with 1.
 - A line that repeats a name, or has half of a surrogate pair, counts as damaged.
 - With `--best`, the first failure in reading order ends the run. So a refused line exits with 1 even if a later file is missing.
 - A retry that's refused for its `cells` begins no play, so no `start` line is written for it.
-- A file that's given twice is counted twice. `-` may stand among the files, and a second `-` is empty.
+- A file that's given twice is counted twice. `-` may stand among the files, and a second `-` reads what's left of standard input, which is nothing unless it's a terminal.
 - A play whose goal cell is `true` from the start is solved without a move, so with `--best` each restart from there adds a solved play.
 - Levels are compared as they're written, so `1`, `1.0` and `"1"` are three levels, and the order of an object's names counts.
 - In a text summary, counts have commas, those of `stuck` included. Versions and line numbers don't.

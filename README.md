@@ -147,11 +147,12 @@ Of the trimming:
 - The window cuts a stretch only if every cell is back as it was, and never holds an uncut round trip. A hash collision can't change either.
 - A move leaves the window to be written only when the window is full and another move needs room, or when the level is over.
 - After each line, no more moves wait to be trimmed than `--window` and `--undo-depth` allow, and no note's counts hold more than 1,000 cells.
-- A restart stays in the replay just when a move of its attempt has been written.
+- A restart is a retry just when it follows an `end` or, with `--best`, is made from a solved position. It finishes any replay in progress, and starts one with the same level and starting position.
+- Any other restart stays in the replay just when a move of its attempt has been written.
 
 Of the command:
 
-- An event is refused in just four cases: it's outside a level, it's an undo deeper than `--undo-depth`, it's an unclear undo without `--trust-undos`, or it's an undo or a restart whose `cells` lead to the wrong position.
+- An event is refused in just four cases: it's outside a level and isn't a start or a retry, it's an undo deeper than `--undo-depth`, it's an unclear undo without `--trust-undos`, or it's an undo, a restart or an end whose `cells` lead to the wrong position.
 - A line that can't be parsed or followed gives a nonzero exit code, and no more of the replay is written after it.
 - If the exit code is 1, the last entry is an error with the refused line's number, and with `--best` its file.
 - Trimming uses the `--window`, `--undo-depth` and `--trust-undos` that it's given.
@@ -160,10 +161,13 @@ Of the command:
 Of `--best`:
 
 - Each file is trimmed once, in the order given, and no summary or hint is written until all of them have been.
+- A restart from a solved position finishes a replay that ends solved, so the solution isn't lost.
 - Every entry of their replays goes into one play, in order, and a play is counted as soon as it ends. That a play holds only one level is checked as each is made.
 - Every play, and each of its moves, is counted in exactly one puzzle, which has its level and starting position. No two puzzles share both. They stay in order of first appearance, and a level's versions are numbered in that order.
 - A hint is one play's whole replay, which starts in its puzzle's position and ends solved. No solved play of that puzzle ranks above it, and no earlier one ties with it. A puzzle lacks a hint only if none of its plays was solved.
 - A summary's `plays`, `solved`, `played` and `cut` are the totals of its puzzle's plays, and each cell in `stuck` has just the moves that their notes credit to it.
+- A cut move is counted as a bump just when it changed no cell, and a note credits its moves less its bumps. That each bump's count reaches its note is only tested.
+- The warning about CELL is given once if every file was read and no play was solved, and otherwise never. Its wording is only tested.
 - A run that succeeds has sent each puzzle to be printed, in order, with its whole hint.
 
 Of `--min-note`:
@@ -177,7 +181,7 @@ Of `--min-note`:
 Of reading:
 
 - Each line is passed whole to the parser, with all of the options' patterns. It's skipped only if it's blank, a note or a `puzzle` line.
-- No meaningful cell that a move, an undo or a restart lists is left out of its event. That its contents are read correctly is only tested.
+- No meaningful cell that a move, an undo, a restart or an end lists is left out of its event. That its contents are read correctly is only tested.
 - A cell is judged to be decoration just when an `--ignore-cell` pattern matches its name. So is a piece, just when an `--ignore-piece` pattern matches it without its number.
 - Dropping a piece's number removes nothing but a `#` and digits from its end.
 - Unless it's decoration, a piece that a `--distinct` pattern matches keeps its number, and is never judged to be another piece.
@@ -186,6 +190,7 @@ These are also only tested:
 
 - Parsing the options, and splitting the input into lines.
 - The rest of parsing a line: that a good line is accepted, a piece's number is found, decoration is left out, a start keeps its cells, and a cell keeps its meaningful pieces as they were judged. test/large_lines.py tries 160,000 cells, 300,000 pieces and names of 5 MB.
+- That a retry's `start` line has its cells in their first order, and how a file's name is shown.
 - That a refusal's exit code is 1, and not some other failure's.
 - Which note a cut move is counted in, and a note's other fields, folded or not.
 - That `--min-note` leaves the exit code, the warnings, the summaries and the choice of hints as they were.
@@ -193,4 +198,4 @@ These are also only tested:
 - That a whole replay is left with no round trip that fits in the window (rule 4 of NOTES.md). The proofs above cover only the window's contents at each step.
 - Memory in bytes. test/memory.py compares short recordings with long ones, and lean lines with padded ones. test/large_round.py compares few plays with many.
 
-The tests compare the replays of generated recordings, some of several levels, with a model that keeps full positions. They compare the output of `--best` on generated rounds with a model that keeps every play, and that of `--min-note` with a model that folds the output of a run without it. They play games whose undo skips bumps or takes back restarts, and expect a true replay or a refusal. They also replay a trimmed 200,000-line game of Sokoban by the game's own rules. Overflow and indexes are checked at run time where the compiler can't rule them out, and it isn't proved that a run ends.
+The tests compare the replays of generated recordings, some with several levels or retries, with a model that keeps full positions. They compare the output of `--best` on generated rounds with a model that keeps every play, and that of `--min-note` with a model that folds the output of a run without it. They add bumps to generated rounds, and expect the same `stuck`. They play games whose undo skips bumps or takes back restarts, and expect a true replay or a refusal. They also replay a trimmed 200,000-line game of Sokoban by the game's own rules. Overflow and indexes are checked at run time where the compiler can't rule them out, and it isn't proved that a run ends.
