@@ -3,21 +3,12 @@ import json
 import random
 import system
 import server/scenarios { CommandResult, run_command, start_command, write_file }
-
-const start = `{"type":"start","level":"hall","cells":{"at":0}}`
-const undo = `{"type":"undo"}`
-const restart = `{"type":"restart"}`
-const end_line = `{"type":"end"}`
-
-fn step(to: Int) -> Text {
-  `{"type":"move","move":"go","cells":{"at":TO}}`.replace("TO", "{to}")
+import ./end_to_end/samples {
+  bump, end, kept, left, lever_down, lever_up, lines, restart, right, start, start_of, step, totals,
+  undo, win, winning, with_cells,
 }
 
-fn kept(to: Int, line: Int) -> Text { step(to).replace(`"cells"`, "\"line\":{line},\"cells\"") }
-
 fn stopped_at(line: Int) -> Text { `{"type":"error","line":LINE}`.replace("LINE", "{line}") }
-
-fn lines(texts: [Text]) -> Text { texts.map(text => "{text}\n").join("") }
 
 fn with_tool(scene: fn()) {
   scenarios.run(main, autostart: false, files: [("in", "{start}\n")], scene)
@@ -29,12 +20,12 @@ test "each level becomes a replay without its wandering" with scenarios {
   replay = lines([
     start,
     `{"type":"note","after":0,"lines":[2,3],"moves":1,"round_trips":0,"undos":0,"restarts":1,"around":["at"]}`,
-    kept(2, line: 4),
+    kept(step(2), line: 4),
     `{"type":"note","after":1,"lines":[5,9],"moves":3,"round_trips":1,"undos":1,"restarts":0,"around":["at"]}`,
-    `{"type":"end","played":5,"kept":1}`,
+    totals(played: 5, kept: 1),
     start,
-    kept(5, line: 11),
-    `{"type":"end","played":1,"kept":1}`,
+    kept(step(5), line: 11),
+    totals(played: 1, kept: 1),
   ])
   with_tool(() => {
     expect run_command("", input: input) == CommandResult { stdout: replay }
@@ -105,7 +96,7 @@ test "a walk to fetch a fourth key is kept" with scenarios {
   input = lines([
     `{"type":"start","level":"keys","cells":{"at":0,"bag":["key#1","key#2","key#3"]}}`,
     `{"type":"move","move":"right","cells":{"at":1,"bag":["key#1","key#2","key#3","key#4"]}}`,
-    `{"type":"move","move":"left","cells":{"at":0}}`,
+    left(0),
   ])
   with_tool(() => {
     expect run_command("--text", input: input)
@@ -129,7 +120,7 @@ test "a replay's start line lists only the cells that aren't empty" with scenari
   input = start.replace("0", `0,"a":"dust","b":null,"c":[]`)
   with_tool(() => {
     expect run_command("--ignore-piece dust", input: input).stdout
-      == lines([start, `{"type":"end","played":0,"kept":0}`])
+      == lines([start, totals(played: 0, kept: 0)])
   })
 }
 
@@ -139,11 +130,11 @@ test "a restart that comes too late stays in the replay, with a warning" with sc
     expect run_command("-w 1", input: input) == CommandResult {
       stdout: lines([
         start,
-        kept(1, line: 2),
+        kept(step(1), line: 2),
         `{"type":"restart","line":5}`,
         `{"type":"note","after":1,"lines":[3,5],"moves":2,"round_trips":0,"undos":0,"restarts":1,"around":["at"]}`,
-        kept(4, line: 6),
-        `{"type":"end","played":4,"kept":2}`,
+        kept(step(4), line: 6),
+        totals(played: 4, kept: 2),
       ]),
       stderr: "trim-wandering: line 5: this restart came too late to cut, so use a larger --window\n",
     }
@@ -180,12 +171,11 @@ test "a last line that's cut short leaves what was written, and the held moves u
   input = lines([start, step(1), step(2), step(3)]) + `{"type":"mo`
   with_tool(() => {
     run = run_command("-w 1", input: input)
-    expect run.exit_code == 1 and run.stdout == lines([start, kept(1, line: 2), stopped_at(5)])
+    expect run.exit_code == 1
+      and run.stdout == lines([start, kept(step(1), line: 2), stopped_at(5)])
     expect run.stderr.starts_with("trim-wandering: line 5: ")
   })
 }
-
-fn with_cells(event: Str, cells: Str) -> Text { event.replace("}", ",\"cells\":{cells}}") }
 
 test "the cells of an undo or a restart have to agree with the board" with scenarios {
   wrong_undo = "this undo's cells don't put back the position before the latest move"
@@ -212,12 +202,10 @@ test "the cells of an undo or a restart have to agree with the board" with scena
 const unclear_undo =
   "it's unclear what this undo takes back, so log the undo's cells or use --trust-undos"
 
-const bump = `{"type":"move","move":"bump","cells":{}}`
-
 test "an undo without cells is refused after a move that changed nothing meaningful"
     with scenarios {
   idle = each(bump, `{"type":"move","move":"wait","cells":{"at":1,"steps":2,"a":"dust"}}`)
-  input = lines([start, step(1), idle, each(undo, `{"type":"undo","cells":null}`)])
+  input = lines([start, step(1), idle, each(undo, with_cells(undo, "null"))])
   with_tool(() => {
     expect run_command("--ignore-cell steps --ignore-piece dust", input: input)
       == refused(lines([start]), 4, unclear_undo)
@@ -274,8 +262,8 @@ test "any other undo means the same with --trust-undos and without" with scenari
 
 test "an end line closes its level" with scenarios {
   with_tool(() => {
-    expect run_command("", input: lines([start, `{"type":"end"}`, undo])) == refused(
-      lines([start, `{"type":"end","played":0,"kept":0}`]),
+    expect run_command("", input: lines([start, end, undo])) == refused(
+      lines([start, totals(played: 0, kept: 0)]),
       3,
       "a level has to begin with a start line",
     )
@@ -284,12 +272,12 @@ test "an end line closes its level" with scenarios {
 
 test "a damaged line just after an end line leaves output that says so" with scenarios {
   with_tool(() => {
-    run = run_command("", input: lines([start, step(1), `{"type":"end"}`, `{"type":"sta`, step(3)]))
+    run = run_command("", input: lines([start, step(1), end, `{"type":"sta`, step(3)]))
     expect run.exit_code == 1
     expect run.stdout == lines([
       start,
-      kept(1, line: 2),
-      `{"type":"end","played":1,"kept":1}`,
+      kept(step(1), line: 2),
+      totals(played: 1, kept: 1),
       `{"type":"error","line":4}`,
     ])
   })
@@ -297,7 +285,6 @@ test "a damaged line just after an end line leaves output that says so" with sce
 
 test "wherever a line is refused, the output ends by giving its number" with scenarios {
   set_time_limit(120s)
-  end = `{"type":"end"}`
   good: List<Text> = [start, step(1), step(2), step(3), restart, end, "", start, start]
   before = good[..each(0..=good.size)]
   bad = each(`{"type":"sta`, `{"type":"error","line":1}`, `{"type":"undo","cells":{"at":9}}`)
@@ -369,8 +356,6 @@ test "a reader that goes away ends the tool with 141" with scenarios {
   })
 }
 
-const win = `{"type":"move","move":"win","cells":{"won":true}}`
-
 fn none_solved(cell: Str) -> Text {
   "trim-wandering: no play was solved, so check that {cell} is the cell that becomes true\n"
 }
@@ -392,7 +377,7 @@ test "with --best, a refused line leaves only an error line, which names its fil
   reason = "line 2: a level has to begin with a start line"
   with_tool(() => {
     // The last level of one file doesn't carry over to the next.
-    record("a.jsonl", [start, win, `{"type":"end"}`, start, step(1)])
+    record("a.jsonl", [start, win, end, start, step(1)])
     record("b.jsonl", ["", win])
     expect run_command("--best won a.jsonl b.jsonl in missing") == CommandResult {
       exit_code: 1,
@@ -443,36 +428,30 @@ test "the hint is the shortest play that was solved, and the summary counts them
     `{"type":"puzzle","level":"hall","version":1,"file":"b.jsonl","line":1,"plays":3,"solved":2,"played":14,"cut":8,"stuck":[{"cell":"at","moves":5},{"cell":"lever","moves":2}]}`,
     start,
     `{"type":"note","after":0,"lines":[2,5],"moves":4,"round_trips":2,"undos":0,"restarts":0,"around":["at"]}`,
-    `{"type":"move","move":"right","line":6,"cells":{"at":1}}`,
-    `{"type":"move","move":"right","line":7,"cells":{"at":2,"won":true}}`,
-    `{"type":"end","played":6,"kept":2}`,
+    kept(right(1), line: 6),
+    kept(winning(right(2)), line: 7),
+    totals(played: 6, kept: 2),
   ])
   with_tool(() => {
     record("a.jsonl", [
       start,
-      `{"type":"move","move":"pull","cells":{"lever":true}}`,
-      `{"type":"move","move":"pull","cells":{"lever":null}}`,
-      `{"type":"move","move":"down","cells":{"at":5}}`,
-      `{"type":"move","move":"right","cells":{"at":6}}`,
-      `{"type":"move","move":"up","cells":{"at":2,"won":true}}`,
+      lever_down,
+      lever_up,
+      step(5, "down"),
+      right(6),
+      winning(step(2, "up")),
     ])
     record("b.jsonl", [
       start,
-      `{"type":"move","move":"down","cells":{"at":5}}`,
-      `{"type":"move","move":"right","cells":{"at":6}}`,
-      `{"type":"move","move":"left","cells":{"at":5}}`,
-      `{"type":"move","move":"up","cells":{"at":0}}`,
-      `{"type":"move","move":"right","cells":{"at":1}}`,
-      `{"type":"move","move":"right","cells":{"at":2,"won":true}}`,
-      `{"type":"end"}`,
+      step(5, "down"),
+      right(6),
+      left(5),
+      step(0, "up"),
+      right(1),
+      winning(right(2)),
+      end,
     ])
-    record("c.jsonl", [
-      start,
-      `{"type":"move","move":"down","cells":{"at":5}}`,
-      undo,
-      `{"type":"move","move":"right","cells":{"at":1}}`,
-      `{"type":"move","move":"up","cells":{}}`,
-    ])
+    record("c.jsonl", [start, step(5, "down"), undo, right(1), bump])
     expect run_command("--best won a.jsonl b.jsonl c.jsonl") == CommandResult { stdout }
   })
 }
@@ -497,22 +476,16 @@ test "a tie goes to the fewest played moves, and then to the first read" with sc
 
     """
   with_tool(() => {
-    record("z.jsonl", [
-      start,
-      `{"type":"move","move":"up","cells":{}}`,
-      `{"type":"move","move":"right","cells":{"at":1,"won":true}}`,
-      `{"type":"start","level":"yard","cells":{"at":0}}`,
-      `{"type":"move","move":"left","cells":{"at":3,"won":true}}`,
-    ])
+    record("z.jsonl", [start, bump, winning(right(1)), start_of("yard"), winning(left(3))])
     record("day2/a.jsonl", [
-      `{"type":"start","level":"yard","cells":{"at":0}}`,
-      `{"type":"move","move":"down","cells":{"at":4,"won":true}}`,
+      start_of("yard"),
+      winning(step(4, "down")),
       start,
-      `{"type":"move","move":"jump","cells":{"at":2,"won":true}}`,
+      winning(step(2, "jump")),
       start,
-      `{"type":"move","move":"dash","cells":{"at":3,"won":true}}`,
-      `{"type":"start","level":"loft","cells":{"at":0}}`,
-      `{"type":"move","move":"up","cells":{"at":1,"won":true}}`,
+      winning(step(3, "dash")),
+      start_of("loft"),
+      winning(step(1, "up")),
     ])
     expect run_command("--best won --text z.jsonl day2/a.jsonl") == CommandResult { stdout }
   })
@@ -524,12 +497,12 @@ test "puzzles differ by their level and their meaningful starting cells" with sc
     `{"type":"start","level":"vault","cells":{"a":"crate","b":"key#1"}}`,
     `{"type":"move","move":"push","line":2,"cells":{"a":null,"c":"crate"}}`,
     `{"type":"move","move":"open","line":3,"cells":{"won":true}}`,
-    `{"type":"end","played":2,"kept":2}`,
+    totals(played: 2, kept: 2),
     `{"type":"puzzle","level":1,"version":1,"file":"a.jsonl","line":4,"plays":2,"solved":0,"played":1,"cut":0,"stuck":[]}`,
     `{"type":"puzzle","level":"vault","version":2,"file":"b.jsonl","line":1,"plays":1,"solved":1,"played":1,"cut":0,"stuck":[]}`,
     `{"type":"start","level":"vault","cells":{"a":"crate","b":"key#2"}}`,
     `{"type":"move","move":"open","line":2,"cells":{"won":true}}`,
-    `{"type":"end","played":1,"kept":1}`,
+    totals(played: 1, kept: 1),
     `{"type":"puzzle","level":"1","version":1,"file":"b.jsonl","line":4,"plays":1,"solved":0,"played":0,"cut":0,"stuck":[]}`,
   ])
   with_tool(() => {
@@ -538,7 +511,7 @@ test "puzzles differ by their level and their meaningful starting cells" with sc
       `{"type":"move","move":"push","cells":{"a":null,"c":"crate#1"}}`,
       `{"type":"move","move":"open","cells":{"won":true}}`,
       `{"type":"start","level":1,"cells":{"at":0}}`,
-      `{"type":"move","move":"right","cells":{"at":1}}`,
+      right(1),
     ])
     record("b.jsonl", [
       `{"type":"start","level":"vault","cells":{"a":"crate#1","b":"key#2"}}`,
@@ -556,7 +529,7 @@ test "puzzles differ by their level and their meaningful starting cells" with sc
 test "only a final position whose goal holds just true is solved" with scenarios {
   input = lines([
     start,
-    `{"type":"move","move":"right","cells":{"at":1,"won":true}}`,
+    winning(right(1)),
     undo,
     start,
     `{"type":"move","move":"open","cells":{"door":1,"won":true}}`,
@@ -566,13 +539,13 @@ test "only a final position whose goal holds just true is solved" with scenarios
     undo,
     `{"type":"move","move":"say","cells":{"won":"true"}}`,
     start,
-    `{"type":"move","move":"pull","cells":{"lever":1}}`,
-    `{"type":"move","move":"pull","cells":{"lever":null}}`,
+    lever_down,
+    lever_up,
     `{"type":"move","move":"count","cells":{"won":1}}`,
-    `{"type":"start","level":"yard","cells":{"at":0}}`,
+    start_of("yard"),
     `{"type":"move","move":"left","cells":{"won":[true,"flag"]}}`,
-    `{"type":"start","level":"yard","cells":{"at":0}}`,
-    `{"type":"move","move":"up","cells":{"at":1}}`,
+    start_of("yard"),
+    step(1, "up"),
     `{"type":"move","move":"up","cells":{"at":2,"won":[true]}}`,
   ])
   stdout = """
@@ -619,24 +592,19 @@ test "a replay without a restart is better, and each late restart is warned of o
   with_tool(() => {
     record("a.jsonl", [
       start,
-      `{"type":"move","move":"down","cells":{"at":5}}`,
-      `{"type":"move","move":"down","cells":{"at":6}}`,
-      `{"type":"move","move":"down","cells":{"at":7}}`,
+      step(5, "down"),
+      step(6, "down"),
+      step(7, "down"),
       restart,
-      `{"type":"move","move":"jump","cells":{"at":3,"won":true}}`,
-      `{"type":"start","level":"yard","cells":{"at":0}}`,
-      `{"type":"move","move":"down","cells":{"at":5}}`,
-      `{"type":"move","move":"down","cells":{"at":6}}`,
-      `{"type":"move","move":"down","cells":{"at":7}}`,
+      winning(step(3, "jump")),
+      start_of("yard"),
+      step(5, "down"),
+      step(6, "down"),
+      step(7, "down"),
       restart,
-      `{"type":"move","move":"jump","cells":{"at":3,"won":true}}`,
+      winning(step(3, "jump")),
     ])
-    record("b.jsonl", [
-      start,
-      `{"type":"move","move":"right","cells":{"at":1}}`,
-      `{"type":"move","move":"right","cells":{"at":2}}`,
-      `{"type":"move","move":"right","cells":{"at":3,"won":true}}`,
-    ])
+    record("b.jsonl", [start, right(1), right(2), winning(right(3))])
     expect run_command("--best won --text --window 1 a.jsonl b.jsonl")
       == CommandResult { stdout, stderr }
   })
@@ -647,9 +615,9 @@ test "a puzzle line is skipped without --best too" with scenarios {
     `{"type":"puzzle","level":"hall","version":1,"file":"b.jsonl","line":1,"plays":3,"solved":2,"played":14,"cut":8,"stuck":[{"cell":"at","moves":5},{"cell":"lever","moves":2}]}`,
     start,
     `{"type":"note","after":0,"lines":[2,5],"moves":4,"round_trips":2,"undos":0,"restarts":0,"around":["at"]}`,
-    `{"type":"move","move":"right","line":6,"cells":{"at":1}}`,
-    `{"type":"move","move":"right","line":7,"cells":{"at":2,"won":true}}`,
-    `{"type":"end","played":6,"kept":2}`,
+    kept(right(1), line: 6),
+    kept(winning(right(2)), line: 7),
+    totals(played: 6, kept: 2),
   ])
   stdout = """
     Level hall
@@ -689,7 +657,7 @@ fn Session.level(self) -> Str {
 }
 
 fn Session.log(self) -> List<Text> {
-  first = start.replace("hall", @level()).replace("0", if @is_moved { "1" } else { "0" })
+  first = start_of(@level()).replace("0", if @is_moved { "1" } else { "0" })
   [first] + @acts.map(act => match act {
     :left => step(1)
     :right => step(2)
@@ -698,7 +666,7 @@ fn Session.log(self) -> List<Text> {
     :lose => win.replace("true", "false")
     :undo => undo
     :restart => restart
-    :end => end_line
+    :end => end
   })
 }
 
@@ -764,8 +732,8 @@ fn record_and_trim(file: Text, sessions: [Session], options: Str) -> List<Trimme
   var rest = run_command(options, input: input).stdout.lines().map(line => "{line}")
   var plays = List<Trimmed>(), line = 1
   for session in split {
-    end = rest.find_where(text => text.contains(`"end"`)) else panic("each level ends")
-    later = rest.split_off(end + 1)
+    last = rest.find_where(text => text.contains(`"end"`)) else panic("each level ends")
+    later = rest.split_off(last + 1)
     plays.push(Trimmed { session, file, line, replay: replace(edit rest, later) })
     line += session.log().size
   }
@@ -893,14 +861,14 @@ test "--min-note ends a level with the small notes that no larger one follows" w
   input = lines([start, step(5), undo, step(1), step(6), undo, win, start, bump, step(1)])
   stdout = lines([
     start,
-    kept(1, line: 4),
-    `{"type":"move","move":"win","line":7,"cells":{"won":true}}`,
+    kept(step(1), line: 4),
+    kept(win, line: 7),
     `{"type":"note","after":2,"lines":[2,6],"moves":2,"round_trips":0,"undos":2,"restarts":0,"around":["at"]}`,
-    `{"type":"end","played":4,"kept":2}`,
+    totals(played: 4, kept: 2),
     start,
-    kept(1, line: 10),
+    kept(step(1), line: 10),
     `{"type":"note","after":1,"lines":[9,9],"moves":1,"round_trips":0,"undos":0,"restarts":0,"around":[]}`,
-    `{"type":"end","played":2,"kept":1}`,
+    totals(played: 2, kept: 1),
   ])
   with_tool(() => {
     for size in [2, 3, Int.max_value()] {
@@ -914,7 +882,7 @@ test "a refused run with --min-note writes the same moves, and no note that was 
   input = lines([start, bump, step(1), step(2), step(3), undo, undo])
   with_tool(() => {
     expect run_command("-w 1 --min-note 2", input: input)
-      == refused(lines([start, kept(1, line: 3)]), 7, undo_too_deep)
+      == refused(lines([start, kept(step(1), line: 3)]), 7, undo_too_deep)
   })
 }
 
@@ -929,25 +897,15 @@ test "--min-note takes a whole number of at least 1, and is in the help" with sc
   })
 }
 
-const bump_up = `{"type":"move","move":"up","cells":{}}`
-const lever_down = `{"type":"move","move":"pull","cells":{"lever":"down"}}`
-const lever_up = `{"type":"move","move":"pull","cells":{"lever":null}}`
-const open_door = `{"type":"move","move":"open","cells":{"won":true}}`
-
-fn left(to: Int) -> Text { step(to).replace("go", "left") }
-
-fn right(to: Int) -> Text { step(to).replace("go", "right") }
-
 test "--min-note folds a bump into the next larger note" with scenarios {
-  input =
-    lines([start, right(1), bump_up, right(2), right(3), right(4), left(3), left(2), open_door])
+  input = lines([start, right(1), bump, right(2), right(3), right(4), left(3), left(2), win])
   stdout = lines([
     start,
-    `{"type":"move","move":"right","line":2,"cells":{"at":1}}`,
-    `{"type":"move","move":"right","line":4,"cells":{"at":2}}`,
+    kept(right(1), line: 2),
+    kept(right(2), line: 4),
     `{"type":"note","after":2,"lines":[3,8],"moves":5,"round_trips":2,"undos":0,"restarts":0,"around":["at"]}`,
-    `{"type":"move","move":"open","line":9,"cells":{"won":true}}`,
-    `{"type":"end","played":8,"kept":3}`,
+    kept(win, line: 9),
+    totals(played: 8, kept: 3),
   ])
   with_tool(() => {
     expect run_command("--min-note 3", input: input) == CommandResult { stdout }
@@ -955,15 +913,14 @@ test "--min-note folds a bump into the next larger note" with scenarios {
 }
 
 test "without --min-note, a bump keeps its own note" with scenarios {
-  input =
-    lines([start, right(1), bump_up, right(2), right(3), right(4), left(3), left(2), open_door])
+  input = lines([start, right(1), bump, right(2), right(3), right(4), left(3), left(2), win])
   stdout = """
     Level hall
       right
         ~ line 3: cut 1 move
       right
         ~ lines 5-8: cut 4 moves (2 round trips) around at
-      open
+      win
     Kept 3 of 8 moves.
 
     """
@@ -983,13 +940,13 @@ test "a note takes the counts of several small ones, and keeps its own cells" wi
     right(2),
     right(3),
     left(2),
-    bump_up,
+    bump,
     right(3),
     lever_down,
     right(4),
     left(3),
     lever_up,
-    open_door,
+    win,
   ])
   stdout = """
     Level hall
@@ -997,7 +954,7 @@ test "a note takes the counts of several small ones, and keeps its own cells" wi
       right
       right
         ~ lines 2-15: cut 10 moves (4 round trips, 1 undo) around at lever
-      open
+      win
     Kept 4 of 14 moves.
 
     """
@@ -1009,7 +966,7 @@ test "a note takes the counts of several small ones, and keeps its own cells" wi
 test "a note of exactly --min-note moves isn't small, in any level" with scenarios {
   input = lines([
     start,
-    bump_up,
+    bump,
     right(1),
     lever_down,
     lever_up,
@@ -1019,8 +976,8 @@ test "a note of exactly --min-note moves isn't small, in any level" with scenari
     right(3),
     right(4),
     left(3),
-    open_door,
-    `{"type":"start","level":"attic","cells":{"at":0}}`,
+    win,
+    start_of("attic"),
     left(-1),
     restart,
     right(1),
@@ -1034,7 +991,7 @@ test "a note of exactly --min-note moves isn't small, in any level" with scenari
       right
       right
         ~ lines 7-11: cut 3 moves (1 round trip, 1 undo) around at
-      open
+      win
     Kept 4 of 10 moves.
     Level attic
       right
@@ -1048,13 +1005,13 @@ test "a note of exactly --min-note moves isn't small, in any level" with scenari
 }
 
 test "--min-note 1 folds a note that has only an undo" with scenarios {
-  input = lines([start, undo, right(1), bump_up, open_door])
+  input = lines([start, undo, right(1), bump, win])
   stdout = lines([
     start,
-    `{"type":"move","move":"right","line":3,"cells":{"at":1}}`,
+    kept(right(1), line: 3),
     `{"type":"note","after":1,"lines":[2,4],"moves":1,"round_trips":0,"undos":1,"restarts":0,"around":[]}`,
-    `{"type":"move","move":"open","line":5,"cells":{"won":true}}`,
-    `{"type":"end","played":3,"kept":2}`,
+    kept(win, line: 5),
+    totals(played: 3, kept: 2),
   ])
   with_tool(() => {
     expect run_command("--min-note 1", input: input) == CommandResult { stdout }
@@ -1069,7 +1026,7 @@ test "a late restart stays where it is with --min-note" with scenarios {
     right(3),
     right(4),
     restart,
-    bump_up,
+    bump,
     right(1),
     lever_down,
     undo,
@@ -1080,7 +1037,7 @@ test "a late restart stays where it is with --min-note" with scenarios {
     undo,
     lever_down,
     undo,
-    open_door,
+    win,
   ])
   stdout = """
     Level hall
@@ -1090,7 +1047,7 @@ test "a late restart stays where it is with --min-note" with scenarios {
       right
       right
         ~ lines 9-17: cut 4 moves (4 undos) around lever
-      open
+      win
     Kept 4 of 12 moves.
 
     """
@@ -1109,7 +1066,7 @@ test "--min-note folds a hint's notes, and leaves its summary alone" with scenar
       right
       right
         ~ lines 3-9: cut 6 moves (3 round trips) around at
-      open
+      win
     Kept 3 of 9 moves.
 
     """
@@ -1124,7 +1081,7 @@ test "--min-note folds a hint's notes, and leaves its summary alone" with scenar
       right(4),
       left(3),
       left(2),
-      open_door,
+      win,
     ])
     record("b.jsonl", [
       start,
@@ -1135,7 +1092,7 @@ test "--min-note folds a hint's notes, and leaves its summary alone" with scenar
       right(1),
       right(2),
       right(3),
-      open_door,
+      win,
     ])
     expect run_command("--best won --min-note 3 --text a.jsonl b.jsonl") == CommandResult { stdout }
   })
@@ -1197,13 +1154,11 @@ test "--min-note changes a run's output as the model does, and nothing else" wit
   })
 }
 
-const right_to_win = `{"type":"move","move":"right","cells":{"at":2,"won":true}}`
-
 test "trying again after a win keeps the solution, with an end line or without" with scenarios {
-  solution = lines([lever_down, lever_up, right(1), right_to_win])
+  solution = lines([lever_down, lever_up, right(1), winning(right(2))])
   input = "{start}\n{solution}{restart}\n"
-    + "{start.replace("hall", "yard")}\n{solution}{end_line}\n{restart}\n"
-    + lines([start.replace("hall", "attic"), right(1), right_to_win, undo, restart])
+    + "{start_of("yard")}\n{solution}{end}\n{restart}\n"
+    + lines([start_of("attic"), right(1), winning(right(2)), undo, restart])
   stdout = """
     Puzzle hall, version 1 (-, line 1)
     Solved 1 of 2 plays. Cut 2 of 4 moves, around lever (2).
@@ -1232,8 +1187,8 @@ test "a retry is never a late restart, and its play starts on its line" with sce
   stdout = lines([
     `{"type":"puzzle","level":"hall","version":1,"file":"a.jsonl","line":6,"plays":2,"solved":2,"played":5,"cut":0,"stuck":[]}`,
     start,
-    `{"type":"move","move":"jump","line":7,"cells":{"at":4,"won":true}}`,
-    `{"type":"end","played":1,"kept":1}`,
+    kept(winning(step(4, "jump")), line: 7),
+    totals(played: 1, kept: 1),
   ])
   with_tool(() => {
     record("a.jsonl", [
@@ -1241,26 +1196,26 @@ test "a retry is never a late restart, and its play starts on its line" with sce
       right(1),
       right(2),
       right(3),
-      `{"type":"move","move":"right","cells":{"at":4,"won":true}}`,
-      `{"type":"restart","cells":{"at":0,"won":null}}`,
-      `{"type":"move","move":"jump","cells":{"at":4,"won":true}}`,
+      winning(right(4)),
+      with_cells(restart, `{"at":0,"won":null}`),
+      winning(step(4, "jump")),
     ])
     expect run_command("--best won --window 1 a.jsonl") == CommandResult { stdout }
   })
 }
 
 test "without --best, only a restart after an end line is a retry" with scenarios {
-  input = lines([start, right(1), right_to_win, end_line, "", restart])
-    + lines([right(1), right_to_win, restart, right_to_win.replace("right", "jump")])
+  input = lines([start, right(1), winning(right(2)), end, "", restart])
+    + lines([right(1), winning(right(2)), restart, winning(step(2, "jump"))])
   stdout = lines([
     start,
-    `{"type":"move","move":"right","line":2,"cells":{"at":1}}`,
-    `{"type":"move","move":"right","line":3,"cells":{"at":2,"won":true}}`,
-    `{"type":"end","played":2,"kept":2}`,
+    kept(right(1), line: 2),
+    kept(winning(right(2)), line: 3),
+    totals(played: 2, kept: 2),
     start,
     `{"type":"note","after":0,"lines":[7,9],"moves":2,"round_trips":0,"undos":0,"restarts":1,"around":["at","won"]}`,
-    `{"type":"move","move":"jump","line":10,"cells":{"at":2,"won":true}}`,
-    `{"type":"end","played":3,"kept":1}`,
+    kept(winning(step(2, "jump")), line: 10),
+    totals(played: 3, kept: 1),
   ])
   with_tool(() => {
     expect run_command("", input: input) == CommandResult { stdout }
@@ -1268,7 +1223,7 @@ test "without --best, only a restart after an end line is a retry" with scenario
 }
 
 test "an undo without cells is refused when it reaches back to a retry" with scenarios {
-  input = lines([start, right(1), right_to_win, restart, undo])
+  input = lines([start, right(1), winning(right(2)), restart, undo])
   with_tool(() => {
     expect run_command("--best won --text", input: input) == CommandResult {
       exit_code: 1,
@@ -1279,11 +1234,11 @@ test "an undo without cells is refused when it reaches back to a retry" with sce
 }
 
 test "a retry's cells have to lead from the final position to the first" with scenarios {
-  solution = lines([start, right(1), right_to_win])
+  solution = lines([start, right(1), winning(right(2))])
   retry = with_cells(restart, `{"at":0}`)
   reason = "this restart's cells don't put back the level's first position"
   with_tool(() => {
-    expect run_command("--text", input: solution + lines([end_line, retry])) == CommandResult {
+    expect run_command("--text", input: solution + lines([end, retry])) == CommandResult {
       exit_code: 1,
       stdout: "Level hall\n  right\n  right\nKept 2 of 2 moves.\nStopped at line 5.\n",
       stderr: "trim-wandering: line 5: {reason}\n",
@@ -1301,8 +1256,8 @@ test "a retry repeats its level's start line, with the cells in the same order" 
   first = `{"type":"start","level":{"n":1.0},"cells":{"won":true,"z":"key#1","a":null,"at":0}}`
   attempt = lines([`{"type":"move","move":"take","cells":{"z":null,"a":1}}`])
   with_tool(() => {
-    expect run_command("", input: "{first}\n{attempt}{end_line}\n{restart}")
-      == run_command("", input: "{first}\n{attempt}{end_line}\n{first}")
+    expect run_command("", input: "{first}\n{attempt}{end}\n{restart}")
+      == run_command("", input: "{first}\n{attempt}{end}\n{first}")
 
     // This level is solved from the start, so each restart is a retry.
     expect run_command("--best won", input: "{first}\n{attempt}{restart}\n{restart}")
@@ -1313,15 +1268,15 @@ test "a retry repeats its level's start line, with the cells in the same order" 
 test "only a start or a restart may follow an end line, and no file begins with a retry"
     with scenarios {
   with_tool(() => {
-    for event in [win, undo, end_line] {
-      expect run_command("", input: lines([start, end_line, event])) == refused(
-        lines([start, `{"type":"end","played":0,"kept":0}`]),
+    for event in [win, undo, end] {
+      expect run_command("", input: lines([start, end, event])) == refused(
+        lines([start, totals(played: 0, kept: 0)]),
         3,
         "a level has to begin with a start line",
       )
     }
 
-    record("a", [start, win, end_line])
+    record("a", [start, win, end])
     expect run_command("--best won --text a -", input: restart).stdout
       == "Stopped at line 1 of -.\n"
   })
@@ -1334,9 +1289,9 @@ test "an end line's cells may repeat the board or be decoration, but can't chang
   input = lines([
     `{"type":"start","level":"hall","cells":{"at":0,"box":"crate#1"}}`,
     right(1),
-    right_to_win,
+    winning(right(2)),
     `{"type":"end","cells":{"at":2,"box":"crate#2","gap":null,"steps":2,"won":true}}`,
-    start.replace("hall", "yard"),
+    start_of("yard"),
     right(1),
     `{"type":"end","cells":{"won":true}}`,
   ])
@@ -1359,10 +1314,10 @@ test "an end line's cells may be null, and are refused as an undo's are if they'
     with scenarios {
   before = lines([start, step(1)])
   with_tool(() => {
-    expect run_command("", input: before + with_cells(end_line, "null"))
+    expect run_command("", input: before + with_cells(end, "null"))
       == run_command("", input: before)
     for cells in ["[]", "false", `"won"`, `{"at":{}}`, `{"at":[[1]]}`] {
-      run = run_command("", input: before + with_cells(end_line, cells))
+      run = run_command("", input: before + with_cells(end, cells))
       expect run.exit_code == 1 and run == run_command("", input: before + with_cells(undo, cells))
     }
   })
@@ -1379,7 +1334,7 @@ test "bumps into a door aren't blamed on a lever" with scenarios {
 test "stuck leaves out bumps however they're cut, though their notes count them" with scenarios {
   input = lines([
     start,
-    bump_up,
+    bump,
     `{"type":"move","move":"up","cells":{"steps":2}}`,
     step(0),
     lever_down,
@@ -1393,11 +1348,11 @@ test "stuck leaves out bumps however they're cut, though their notes count them"
     step(6),
     bump,
     step(1),
-    right_to_win,
+    winning(right(2)),
     start,
-    bump_up,
+    bump,
     `{"type":"move","move":"ring","cells":{"bell":1}}`,
-    bump_up,
+    bump,
     restart,
   ])
   stdout = """
@@ -1418,7 +1373,7 @@ test "stuck leaves out bumps however they're cut, though their notes count them"
 }
 
 test "a misspelled or forgotten CELL gets a warning that names it" with scenarios {
-  log: List<Text> = [start, right(1), right_to_win]
+  log: List<Text> = [start, right(1), winning(right(2))]
   stdout = "Puzzle hall, version 1 (-, line 1)\nSolved 0 of 1 play. Cut 0 of 2 moves.\n"
   with_tool(() => {
     record("a.jsonl", log)
@@ -1431,7 +1386,7 @@ test "a misspelled or forgotten CELL gets a warning that names it" with scenario
 
 test "a round is warned of once, just when it's all been read and no play was solved"
     with scenarios {
-  yard = start.replace("hall", "yard")
+  yard = start_of("yard")
   files = ["empty", "unsolved", "undone", "solved", "retried", "refused", "missing"]
   given = [each(files), each(files)]
   with_tool(() => {
@@ -1440,7 +1395,7 @@ test "a round is warned of once, just when it's all been read and no play was so
     record("undone", [start, win, undo])
     record("solved", [start, yard, yard, win, yard])
     record("retried", [start, win, restart])
-    record("refused", [start, end_line, win])
+    record("refused", [start, end, win])
     run = run_command("--best won {given.join(" ")}")
     if given.all(file => file is "empty" | "unsolved" | "undone") {
       expect run.exit_code == 0 and run.stderr == none_solved("won")
