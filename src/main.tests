@@ -3,12 +3,14 @@ import json
 import random
 import system
 import server/scenarios { CommandResult, run_command, start_command, write_file }
+import ./end_to_end/outcomes {
+  late_restart, missing, no_level, none_solved, refused, stopped_at, unclear_undo, undo_too_deep,
+  unusable, wrong_end, wrong_restart, wrong_undo,
+}
 import ./end_to_end/samples {
   bump, end, kept, left, lever_down, lever_up, lines, restart, right, start, start_of, step, totals,
   undo, win, winning, with_cells,
 }
-
-fn stopped_at(line: Int) -> Text { `{"type":"error","line":LINE}`.replace("LINE", "{line}") }
 
 fn with_tool(scene: fn()) {
   scenarios.run(main, autostart: false, files: [("in", "{start}\n")], scene)
@@ -136,32 +138,21 @@ test "a restart that comes too late stays in the replay, with a warning" with sc
         kept(step(4), line: 6),
         totals(played: 4, kept: 2),
       ]),
-      stderr: "trim-wandering: line 5: this restart came too late to cut, so use a larger --window\n",
+      stderr: late_restart(5),
     }
   })
 }
-
-fn refused(written: Str, line: Int, reason: Str) -> CommandResult {
-  CommandResult {
-    exit_code: 1,
-    stdout: "{written}{stopped_at(line)}\n",
-    stderr: "trim-wandering: line {line}: {reason}\n",
-  }
-}
-
-const undo_too_deep = "this undo goes back too far to follow, so use a larger --undo-depth"
 
 test "a recording that can't be followed is refused, and its replay has no end line"
     with scenarios {
   deep = lines([start, step(1), step(2), undo, undo])
   with_tool(() => {
-    expect run_command("", input: step(1))
-      == refused("", 1, "a level has to begin with a start line")
+    expect run_command("", input: step(1)) == refused(1, no_level)
     expect run_command("", input: lines([start, `{"type":"move","move":"go"}`]))
-      == refused(lines([start]), 2, `"cells": is needed`)
+      == refused(2, `"cells": is needed`, written: [start])
     expect run_command("", input: start.replace("0", "\{}"))
-      == refused("", 1, `"cells.at": must be a piece: a string, a number, true or false`)
-    expect run_command("-w 1", input: deep) == refused(lines([start]), 5, undo_too_deep)
+      == refused(1, `"cells.at": must be a piece: a string, a number, true or false`)
+    expect run_command("-w 1", input: deep) == refused(5, undo_too_deep, written: [start])
     expect run_command("-w 1 --undo-depth 2", input: deep).exit_code == 0
   })
 }
@@ -178,8 +169,6 @@ test "a last line that's cut short leaves what was written, and the held moves u
 }
 
 test "the cells of an undo or a restart have to agree with the board" with scenarios {
-  wrong_undo = "this undo's cells don't put back the position before the latest move"
-  wrong_restart = "this restart's cells don't put back the level's first position"
   with_tool(() => {
     for (event, problem) in [(undo, wrong_undo), (restart, wrong_restart)] {
       for cells in [`{"at":0}`, `{"at":0,"door":null}`] {
@@ -189,18 +178,15 @@ test "the cells of an undo or a restart have to agree with the board" with scena
 
       for cells in [`{}`, `{"at":2}`, `{"at":0,"door":"open"}`] {
         expect run_command("", input: lines([start, step(1), with_cells(event, cells)]))
-          == refused(lines([start]), 3, problem)
+          == refused(3, problem, written: [start])
       }
     }
 
     // This game lets a restart be undone.
     expect run_command("", input: lines([start, step(1), restart, with_cells(undo, `{"at":1}`)]))
-      == refused(lines([start]), 4, wrong_undo)
+      == refused(4, wrong_undo, written: [start])
   })
 }
-
-const unclear_undo =
-  "it's unclear what this undo takes back, so log the undo's cells or use --trust-undos"
 
 test "an undo without cells is refused after a move that changed nothing meaningful"
     with scenarios {
@@ -208,18 +194,14 @@ test "an undo without cells is refused after a move that changed nothing meaning
   input = lines([start, step(1), idle, each(undo, with_cells(undo, "null"))])
   with_tool(() => {
     expect run_command("--ignore-cell steps --ignore-piece dust", input: input)
-      == refused(lines([start]), 4, unclear_undo)
+      == refused(4, unclear_undo, written: [start])
   })
 }
 
 test "an undo without cells is refused when it reaches back to a restart" with scenarios {
   with_tool(() => {
     run = run_command("--text", input: lines([start, step(1), restart, step(5), undo, undo]))
-    expect run == CommandResult {
-      exit_code: 1,
-      stdout: "Level hall\nStopped at line 6.\n",
-      stderr: "trim-wandering: line 6: {unclear_undo}\n",
-    }
+    expect run == refused(6, unclear_undo, written: ["Level hall"], is_text: true)
   })
 }
 
@@ -256,17 +238,14 @@ test "any other undo means the same with --trust-undos and without" with scenari
   deep = lines([start, restart, bump, step(1), undo, undo])
   with_tool(() => {
     expect run_command("--text {flag}", input: input) == CommandResult { stdout: replay }
-    expect run_command("-w 1 {flag}", input: deep) == refused(lines([start]), 6, undo_too_deep)
+    expect run_command("-w 1 {flag}", input: deep) == refused(6, undo_too_deep, written: [start])
   })
 }
 
 test "an end line closes its level" with scenarios {
   with_tool(() => {
-    expect run_command("", input: lines([start, end, undo])) == refused(
-      lines([start, totals(played: 0, kept: 0)]),
-      3,
-      "a level has to begin with a start line",
-    )
+    expect run_command("", input: lines([start, end, undo]))
+      == refused(3, no_level, written: [start, totals(played: 0, kept: 0)])
   })
 }
 
@@ -274,12 +253,8 @@ test "a damaged line just after an end line leaves output that says so" with sce
   with_tool(() => {
     run = run_command("", input: lines([start, step(1), end, `{"type":"sta`, step(3)]))
     expect run.exit_code == 1
-    expect run.stdout == lines([
-      start,
-      kept(step(1), line: 2),
-      totals(played: 1, kept: 1),
-      `{"type":"error","line":4}`,
-    ])
+    expect run.stdout
+      == lines([start, kept(step(1), line: 2), totals(played: 1, kept: 1), stopped_at(4)])
   })
 }
 
@@ -341,8 +316,7 @@ test "files and options" with scenarios {
   with_tool(() => {
     expect run_command("in") == run_command("-", input: start)
     expect run_command("", input: "") == CommandResult {}
-    expect run_command("x")
-      == CommandResult { exit_code: 2, stderr: "trim-wandering: \"x\": no such file or folder\n" }
+    expect run_command("x") == missing("x")
     expect run_command("--window 0").exit_code == 2
     expect run_command("--help").stdout.contains("usage")
   })
@@ -354,10 +328,6 @@ test "a reader that goes away ends the tool with 141" with scenarios {
     process.close_output()
     expect process.wait_for_exit(1m) == 141
   })
-}
-
-fn none_solved(cell: Str) -> Text {
-  "trim-wandering: no play was solved, so check that {cell} is the cell that becomes true\n"
 }
 
 fn record(file: Str, log: [Text]) { write_file(file, lines(log)) }
@@ -374,38 +344,27 @@ test "--best prints a summary, and then the hint as its own file's replay has it
 }
 
 test "with --best, a refused line leaves only an error line, which names its file" with scenarios {
-  reason = "line 2: a level has to begin with a start line"
   with_tool(() => {
     // The last level of one file doesn't carry over to the next.
     record("a.jsonl", [start, win, end, start, step(1)])
     record("b.jsonl", ["", win])
-    expect run_command("--best won a.jsonl b.jsonl in missing") == CommandResult {
-      exit_code: 1,
-      stdout: lines([`{"type":"error","file":"b.jsonl","line":2}`]),
-      stderr: "trim-wandering: b.jsonl: {reason}\n",
-    }
+    expect run_command("--best won a.jsonl b.jsonl in missing")
+      == refused(2, no_level, file: "b.jsonl")
 
-    expect run_command("--best won --text a.jsonl b.jsonl").stdout
-      == "Stopped at line 2 of b.jsonl.\n"
-    expect run_command("--best won --text", input: "\n{win}") == CommandResult {
-      exit_code: 1,
-      stdout: "Stopped at line 2 of -.\n",
-      stderr: "trim-wandering: -: {reason}\n",
-    }
+    expect run_command("--best won --text a.jsonl b.jsonl")
+      == refused(2, no_level, file: "b.jsonl", is_text: true)
+    expect run_command("--best won --text", input: "\n{win}")
+      == refused(2, no_level, file: "-", is_text: true)
 
-    expect run_command("b.jsonl") == refused("", 2, "a level has to begin with a start line")
+    expect run_command("b.jsonl") == refused(2, no_level)
   })
-}
-
-fn unusable(reason: Str) -> CommandResult {
-  CommandResult { exit_code: 2, stderr: "trim-wandering: {reason}\n" }
 }
 
 test "a file that can't be read, an ignored goal, or several files without --best print nothing"
     with scenarios {
   with_tool(() => {
     record("bad", [win])
-    expect run_command("--best won in x bad") == unusable(`"x": no such file or folder`)
+    expect run_command("--best won in x bad") == missing("x")
     expect run_command("--best won --ignore-cell steps --ignore-cell w*", input: lines([
       start,
       win,
@@ -587,8 +546,7 @@ test "a replay without a restart is better, and each late restart is warned of o
     Kept 2 of 4 moves.
 
     """
-  warning = "this restart came too late to cut, so use a larger --window"
-  stderr = lines([5, 11].map(line => "trim-wandering: a.jsonl: line {line}: {warning}"))
+  stderr = late_restart(5, "a.jsonl") + late_restart(11, "a.jsonl")
   with_tool(() => {
     record("a.jsonl", [
       start,
@@ -882,7 +840,7 @@ test "a refused run with --min-note writes the same moves, and no note that was 
   input = lines([start, bump, step(1), step(2), step(3), undo, undo])
   with_tool(() => {
     expect run_command("-w 1 --min-note 2", input: input)
-      == refused(lines([start, kept(step(1), line: 3)]), 7, undo_too_deep)
+      == refused(7, undo_too_deep, written: [start, kept(step(1), line: 3)])
   })
 }
 
@@ -1051,7 +1009,7 @@ test "a late restart stays where it is with --min-note" with scenarios {
     Kept 4 of 12 moves.
 
     """
-  stderr = "trim-wandering: line 6: this restart came too late to cut, so use a larger --window\n"
+  stderr = late_restart(6)
   with_tool(() => {
     expect run_command("--min-note 3 --window 2 --undo-depth 1 --text", input: input)
       == CommandResult { stdout, stderr }
@@ -1225,30 +1183,24 @@ test "without --best, only a restart after an end line is a retry" with scenario
 test "an undo without cells is refused when it reaches back to a retry" with scenarios {
   input = lines([start, right(1), winning(right(2)), restart, undo])
   with_tool(() => {
-    expect run_command("--best won --text", input: input) == CommandResult {
-      exit_code: 1,
-      stdout: "Stopped at line 5 of -.\n",
-      stderr: "trim-wandering: -: line 5: {unclear_undo}\n",
-    }
+    expect run_command("--best won --text", input: input)
+      == refused(5, unclear_undo, file: "-", is_text: true)
   })
 }
 
 test "a retry's cells have to lead from the final position to the first" with scenarios {
   solution = lines([start, right(1), winning(right(2))])
   retry = with_cells(restart, `{"at":0}`)
-  reason = "this restart's cells don't put back the level's first position"
   with_tool(() => {
-    expect run_command("--text", input: solution + lines([end, retry])) == CommandResult {
-      exit_code: 1,
-      stdout: "Level hall\n  right\n  right\nKept 2 of 2 moves.\nStopped at line 5.\n",
-      stderr: "trim-wandering: line 5: {reason}\n",
-    }
+    expect run_command("--text", input: solution + lines([end, retry])) == refused(
+      5,
+      wrong_restart,
+      written: ["Level hall", "  right", "  right", "Kept 2 of 2 moves."],
+      is_text: true,
+    )
 
-    expect run_command("--best won --text", input: solution + retry) == CommandResult {
-      exit_code: 1,
-      stdout: "Stopped at line 4 of -.\n",
-      stderr: "trim-wandering: -: line 4: {reason}\n",
-    }
+    expect run_command("--best won --text", input: solution + retry)
+      == refused(4, wrong_restart, file: "-", is_text: true)
   })
 }
 
@@ -1269,20 +1221,15 @@ test "only a start or a restart may follow an end line, and no file begins with 
     with scenarios {
   with_tool(() => {
     for event in [win, undo, end] {
-      expect run_command("", input: lines([start, end, event])) == refused(
-        lines([start, totals(played: 0, kept: 0)]),
-        3,
-        "a level has to begin with a start line",
-      )
+      expect run_command("", input: lines([start, end, event]))
+        == refused(3, no_level, written: [start, totals(played: 0, kept: 0)])
     }
 
     record("a", [start, win, end])
-    expect run_command("--best won --text a -", input: restart).stdout
-      == "Stopped at line 1 of -.\n"
+    expect run_command("--best won --text a -", input: restart)
+      == refused(1, no_level, file: "-", is_text: true)
   })
 }
-
-const wrong_end = "this end's cells would change the position, so log the change on a move"
 
 test "an end line's cells may repeat the board or be decoration, but can't change it"
     with scenarios {
@@ -1296,17 +1243,15 @@ test "an end line's cells may repeat the board or be decoration, but can't chang
     `{"type":"end","cells":{"won":true}}`,
   ])
   with_tool(() => {
-    expect run_command("--text --ignore-cell steps", input: input) == CommandResult {
-      exit_code: 1,
-      stdout: "Level hall\n  right\n  right\nKept 2 of 2 moves.\nLevel yard\nStopped at line 7.\n",
-      stderr: "trim-wandering: line 7: {wrong_end}\n",
-    }
+    expect run_command("--text --ignore-cell steps", input: input) == refused(
+      7,
+      wrong_end,
+      written: ["Level hall", "  right", "  right", "Kept 2 of 2 moves.", "Level yard"],
+      is_text: true,
+    )
 
-    expect run_command("--best won --text --ignore-cell steps", input: input) == CommandResult {
-      exit_code: 1,
-      stdout: "Stopped at line 7 of -.\n",
-      stderr: "trim-wandering: -: line 7: {wrong_end}\n",
-    }
+    expect run_command("--best won --text --ignore-cell steps", input: input)
+      == refused(7, wrong_end, file: "-", is_text: true)
   })
 }
 
