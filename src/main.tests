@@ -8,139 +8,12 @@ import ./end_to_end/outcomes {
   unusable, wrong_end, wrong_restart, wrong_undo,
 }
 import ./end_to_end/samples {
-  bump, end, kept, left, lever_down, lever_up, lines, restart, right, start, start_of, step, totals,
-  undo, win, winning, with_cells,
+  bump, end, kept, left, lever_down, lever_up, lines, record, restart, right, start, start_of, step,
+  totals, undo, win, winning, with_cells,
 }
 
-fn with_tool(scene: fn()) {
+pub fn with_tool(scene: fn()) {
   scenarios.run(main, autostart: false, files: [("in", "{start}\n")], scene)
-}
-
-test "each level becomes a replay without its wandering" with scenarios {
-  input =
-    lines([start, step(1), restart, step(2), step(3), undo, "", step(4), step(2), start, step(5)])
-  replay = lines([
-    start,
-    `{"type":"note","after":0,"lines":[2,3],"moves":1,"round_trips":0,"undos":0,"restarts":1,"around":["at"]}`,
-    kept(step(2), line: 4),
-    `{"type":"note","after":1,"lines":[5,9],"moves":3,"round_trips":1,"undos":1,"restarts":0,"around":["at"]}`,
-    totals(played: 5, kept: 1),
-    start,
-    kept(step(5), line: 11),
-    totals(played: 1, kept: 1),
-  ])
-  with_tool(() => {
-    expect run_command("", input: input) == CommandResult { stdout: replay }
-  })
-}
-
-test "swapping two crates is a round trip, unless something meaningful differs" with scenarios {
-  input = lines([
-    `{"type":"start","level":1,"cells":{"a":"crate#1","b":"crate#2","steps":0}}`,
-    `{"type":"move","move":"lift","cells":{"a":"dust","hands":"crate#1","steps":1}}`,
-    `{"type":"move","move":"slide","cells":{"a":["dust","crate#2"],"b":null,"steps":2}}`,
-    `{"type":"move","move":"drop","cells":{"b":"crate#1","hands":null,"steps":3}}`,
-  ])
-  with_tool(() => {
-    expect run_command("--ignore-cell steps --ignore-piece dust", input: input).stdout
-      .contains(`"kept":0`)
-    for options in [
-      "--ignore-cell steps",
-      "--ignore-piece dust",
-      "--ignore-cell steps --ignore-piece dust --distinct crate",
-    ] {
-      expect run_command(options, input: input).stdout.contains(`"kept":3`)
-    }
-  })
-}
-
-test "trading one key for another is kept, however --distinct names the keys" with scenarios {
-  input = lines([
-    `{"type":"start","level":1,"cells":{"hands":"key#1","floor":"key#2"}}`,
-    `{"type":"move","move":"trade","cells":{"hands":"key#2","floor":"key#1"}}`,
-  ])
-  with_tool(() => {
-    for pattern in ["key", "key#*", "key#1", "key#2"] {
-      expect run_command("--distinct {pattern}", input: input).stdout.contains(`"kept":1`)
-    }
-
-    expect run_command("--distinct key#3", input: input).stdout.contains(`"kept":0`)
-  })
-}
-
-test "a pattern counts wherever it comes among an option's others" with scenarios {
-  input = lines([
-    `{"type":"start","level":"vault","cells":{"a":"gem#1","b":"gem#2","c":"key#1","d":"key#2"}}`,
-    `{"type":"move","move":"swap gems","cells":{"a":"gem#2","b":"gem#1"}}`,
-    `{"type":"move","move":"swap keys","cells":{"c":"key#2","d":"key#1"}}`,
-    `{"type":"move","move":"wait","cells":{"steps":3,"fx:1":"glow","e":"dust","f":"spark"}}`,
-  ])
-  replay = """
-    Level vault
-      swap gems
-      swap keys
-        ~ line 4: cut 1 move
-    Kept 2 of 3 moves.
-
-    """
-  unused = List
-    .filled_by(each(0, 100), n => "--distinct x{n} --ignore-cell x{n} --ignore-piece x{n}")
-    .join(" ")
-  first = "--distinct key --ignore-cell steps --ignore-piece dust"
-  second = "--distinct gem --ignore-cell fx:* --ignore-piece spark"
-  options = each("{first} {unused} {second}", "{unused} {second} {first} {unused}")
-  with_tool(() => {
-    expect run_command("--text {options}", input: input) == CommandResult { stdout: replay }
-  })
-}
-
-test "a walk to fetch a fourth key is kept" with scenarios {
-  input = lines([
-    `{"type":"start","level":"keys","cells":{"at":0,"bag":["key#1","key#2","key#3"]}}`,
-    `{"type":"move","move":"right","cells":{"at":1,"bag":["key#1","key#2","key#3","key#4"]}}`,
-    left(0),
-  ])
-  with_tool(() => {
-    expect run_command("--text", input: input)
-      == CommandResult { stdout: "Level keys\n  right\n  left\nKept 2 of 2 moves.\n" }
-  })
-}
-
-test "a move that logs a whole 80 by 80 board is read to its end" with scenarios {
-  empty_cells = List.filled_by(80 * 80 - 1, n => "\"{n % 80},{n / 80}\":null,").join("")
-  input = lines([
-    `{"type":"start","level":"field","cells":{"78,79":"player"}}`,
-    `{"type":"move","move":"right","cells":{` + empty_cells + `"79,79":"player"}}`,
-  ])
-  with_tool(() => {
-    expect run_command("--text", input: input)
-      == CommandResult { stdout: "Level field\n  right\nKept 1 of 1 move.\n" }
-  })
-}
-
-test "a replay's start line lists only the cells that aren't empty" with scenarios {
-  input = start.replace("0", `0,"a":"dust","b":null,"c":[]`)
-  with_tool(() => {
-    expect run_command("--ignore-piece dust", input: input).stdout
-      == lines([start, totals(played: 0, kept: 0)])
-  })
-}
-
-test "a restart that comes too late stays in the replay, with a warning" with scenarios {
-  input = lines([start, step(1), step(2), step(3), restart, step(4)])
-  with_tool(() => {
-    expect run_command("-w 1", input: input) == CommandResult {
-      stdout: lines([
-        start,
-        kept(step(1), line: 2),
-        `{"type":"restart","line":5}`,
-        `{"type":"note","after":1,"lines":[3,5],"moves":2,"round_trips":0,"undos":0,"restarts":1,"around":["at"]}`,
-        kept(step(4), line: 6),
-        totals(played: 4, kept: 2),
-      ]),
-      stderr: late_restart(5),
-    }
-  })
 }
 
 test "a recording that can't be followed is refused, and its replay has no end line"
@@ -275,43 +148,6 @@ test "wherever a line is refused, the output ends by giving its number" with sce
   })
 }
 
-const cellar: [u8] = embed "../examples/cellar.jsonl"
-
-test "the README's example keeps the walk to the switch" with scenarios {
-  replay = """
-    Level cellar
-        ~ lines 2-8: cut 6 moves (1 round trip, 1 restart) around 1,1 0,1 0,2
-      right
-      up
-      down
-      right
-        ~ lines 13-14: cut 1 move (1 undo) around 2,1 2,2
-      right
-    Kept 5 of 12 moves.
-
-    """
-  with_tool(() => {
-    expect run_command("--text --ignore-cell steps", input: cellar.utf8_lossy())
-      == CommandResult { stdout: replay }
-  })
-}
-
-test "text shows a late restart, and a note of one line" with scenarios {
-  replay = """
-    Level hall
-        ~ line 2: cut 0 moves (1 undo)
-      go
-      (restart)
-        ~ lines 4-6: cut 2 moves (1 restart) around at
-    Kept 1 of 3 moves.
-
-    """
-  input = lines([start, undo, step(1), step(2), step(3), restart])
-  with_tool(() => {
-    expect run_command("--text -w 1", input: input).stdout == replay
-  })
-}
-
 test "files and options" with scenarios {
   with_tool(() => {
     expect run_command("in") == run_command("-", input: start)
@@ -329,8 +165,6 @@ test "a reader that goes away ends the tool with 141" with scenarios {
     expect process.wait_for_exit(1m) == 141
   })
 }
-
-fn record(file: Str, log: [Text]) { write_file(file, lines(log)) }
 
 test "--best prints a summary, and then the hint as its own file's replay has it" with scenarios {
   with_tool(() => {
@@ -565,27 +399,6 @@ test "a replay without a restart is better, and each late restart is warned of o
     record("b.jsonl", [start, right(1), right(2), winning(right(3))])
     expect run_command("--best won --text --window 1 a.jsonl b.jsonl")
       == CommandResult { stdout, stderr }
-  })
-}
-
-test "a puzzle line is skipped without --best too" with scenarios {
-  input = lines([
-    `{"type":"puzzle","level":"hall","version":1,"file":"b.jsonl","line":1,"plays":3,"solved":2,"played":14,"cut":8,"stuck":[{"cell":"at","moves":5},{"cell":"lever","moves":2}]}`,
-    start,
-    `{"type":"note","after":0,"lines":[2,5],"moves":4,"round_trips":2,"undos":0,"restarts":0,"around":["at"]}`,
-    kept(right(1), line: 6),
-    kept(winning(right(2)), line: 7),
-    totals(played: 6, kept: 2),
-  ])
-  stdout = """
-    Level hall
-      right
-      right
-    Kept 2 of 2 moves.
-
-    """
-  with_tool(() => {
-    expect run_command("--text", input: input) == CommandResult { stdout }
   })
 }
 
@@ -867,23 +680,6 @@ test "--min-note folds a bump into the next larger note" with scenarios {
   ])
   with_tool(() => {
     expect run_command("--min-note 3", input: input) == CommandResult { stdout }
-  })
-}
-
-test "without --min-note, a bump keeps its own note" with scenarios {
-  input = lines([start, right(1), bump, right(2), right(3), right(4), left(3), left(2), win])
-  stdout = """
-    Level hall
-      right
-        ~ line 3: cut 1 move
-      right
-        ~ lines 5-8: cut 4 moves (2 round trips) around at
-      win
-    Kept 3 of 8 moves.
-
-    """
-  with_tool(() => {
-    expect run_command("--text", input: input) == CommandResult { stdout }
   })
 }
 

@@ -1,4 +1,6 @@
 // The lines that the tests' recordings and replays are made of.
+import server/scenarios { write_file }
+
 pub const start = `{"type":"start","level":"hall","cells":{"at":0}}`
 pub const undo = `{"type":"undo"}`
 pub const restart = `{"type":"restart"}`
@@ -34,3 +36,6 @@ pub fn totals(played: Int, kept: Int) -> Text {
 }
 
 pub fn lines(texts: [Text]) -> Text { texts.map(text => "{text}\n").join("") }
+
+// Saves a recording on the simulated machine.
+pub fn record(file: Str, log: [Text]) { write_file(file, lines(log)) }
