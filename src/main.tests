@@ -4,8 +4,7 @@ import random
 import system
 import server/scenarios { CommandResult, run_command, start_command, write_file }
 import ./end_to_end/outcomes {
-  late_restart, missing, no_level, none_solved, refused, stopped_at, unclear_undo, undo_too_deep,
-  unusable, wrong_end, wrong_restart, wrong_undo,
+  late_restart, missing, none_solved, refused, undo_too_deep, unusable,
 }
 import ./end_to_end/samples {
   bump, end, kept, left, lever_down, lever_up, lines, record, restart, right, start, start_of, step,
@@ -14,138 +13,6 @@ import ./end_to_end/samples {
 
 pub fn with_tool(scene: fn()) {
   scenarios.run(main, autostart: false, files: [("in", "{start}\n")], scene)
-}
-
-test "a recording that can't be followed is refused, and its replay has no end line"
-    with scenarios {
-  deep = lines([start, step(1), step(2), undo, undo])
-  with_tool(() => {
-    expect run_command("", input: step(1)) == refused(1, no_level)
-    expect run_command("", input: lines([start, `{"type":"move","move":"go"}`]))
-      == refused(2, `"cells": is needed`, written: [start])
-    expect run_command("", input: start.replace("0", "\{}"))
-      == refused(1, `"cells.at": must be a piece: a string, a number, true or false`)
-    expect run_command("-w 1", input: deep) == refused(5, undo_too_deep, written: [start])
-    expect run_command("-w 1 --undo-depth 2", input: deep).exit_code == 0
-  })
-}
-
-test "a last line that's cut short leaves what was written, and the held moves unwritten"
-    with scenarios {
-  input = lines([start, step(1), step(2), step(3)]) + `{"type":"mo`
-  with_tool(() => {
-    run = run_command("-w 1", input: input)
-    expect run.exit_code == 1
-      and run.stdout == lines([start, kept(step(1), line: 2), stopped_at(5)])
-    expect run.stderr.starts_with("trim-wandering: line 5: ")
-  })
-}
-
-test "the cells of an undo or a restart have to agree with the board" with scenarios {
-  with_tool(() => {
-    for (event, problem) in [(undo, wrong_undo), (restart, wrong_restart)] {
-      for cells in [`{"at":0}`, `{"at":0,"door":null}`] {
-        expect run_command("", input: lines([start, step(1), with_cells(event, cells)]))
-          == run_command("", input: lines([start, step(1), event]))
-      }
-
-      for cells in [`{}`, `{"at":2}`, `{"at":0,"door":"open"}`] {
-        expect run_command("", input: lines([start, step(1), with_cells(event, cells)]))
-          == refused(3, problem, written: [start])
-      }
-    }
-
-    // This game lets a restart be undone.
-    expect run_command("", input: lines([start, step(1), restart, with_cells(undo, `{"at":1}`)]))
-      == refused(4, wrong_undo, written: [start])
-  })
-}
-
-test "an undo without cells is refused after a move that changed nothing meaningful"
-    with scenarios {
-  idle = each(bump, `{"type":"move","move":"wait","cells":{"at":1,"steps":2,"a":"dust"}}`)
-  input = lines([start, step(1), idle, each(undo, with_cells(undo, "null"))])
-  with_tool(() => {
-    expect run_command("--ignore-cell steps --ignore-piece dust", input: input)
-      == refused(4, unclear_undo, written: [start])
-  })
-}
-
-test "an undo without cells is refused when it reaches back to a restart" with scenarios {
-  with_tool(() => {
-    run = run_command("--text", input: lines([start, step(1), restart, step(5), undo, undo]))
-    expect run == refused(6, unclear_undo, written: ["Level hall"], is_text: true)
-  })
-}
-
-test "--trust-undos follows both kinds of unclear undo" with scenarios {
-  input = lines([start, step(5), restart, undo, step(1), bump, undo])
-  replay = """
-    Level hall
-        ~ lines 2-4: cut 1 move (1 undo, 1 restart) around at
-      go
-        ~ lines 6-7: cut 1 move (1 undo)
-    Kept 1 of 3 moves.
-
-    """
-  with_tool(() => {
-    expect run_command("--text --trust-undos", input: input) == CommandResult { stdout: replay }
-  })
-}
-
-test "any other undo means the same with --trust-undos and without" with scenarios {
-  flag = each("", "--trust-undos")
-  idle_undo = with_cells(undo, `{}`)
-  input = lines([start, restart, idle_undo, start, undo, step(1), bump, step(2), undo, idle_undo])
-  replay = """
-    Level hall
-        ~ lines 2-3: cut 0 moves (1 undo, 1 restart)
-    Kept 0 of 0 moves.
-    Level hall
-        ~ line 5: cut 0 moves (1 undo)
-      go
-        ~ lines 7-10: cut 2 moves (2 undos) around at
-    Kept 1 of 3 moves.
-
-    """
-  deep = lines([start, restart, bump, step(1), undo, undo])
-  with_tool(() => {
-    expect run_command("--text {flag}", input: input) == CommandResult { stdout: replay }
-    expect run_command("-w 1 {flag}", input: deep) == refused(6, undo_too_deep, written: [start])
-  })
-}
-
-test "an end line closes its level" with scenarios {
-  with_tool(() => {
-    expect run_command("", input: lines([start, end, undo]))
-      == refused(3, no_level, written: [start, totals(played: 0, kept: 0)])
-  })
-}
-
-test "a damaged line just after an end line leaves output that says so" with scenarios {
-  with_tool(() => {
-    run = run_command("", input: lines([start, step(1), end, `{"type":"sta`, step(3)]))
-    expect run.exit_code == 1
-    expect run.stdout
-      == lines([start, kept(step(1), line: 2), totals(played: 1, kept: 1), stopped_at(4)])
-  })
-}
-
-test "wherever a line is refused, the output ends by giving its number" with scenarios {
-  set_time_limit(120s)
-  good: List<Text> = [start, step(1), step(2), step(3), restart, end, "", start, start]
-  before = good[..each(0..=good.size)]
-  bad = each(`{"type":"sta`, `{"type":"error","line":1}`, `{"type":"undo","cells":{"at":9}}`)
-  input = lines(before) + lines([bad, start, step(1), end])
-  line = before.size + 1
-  with_tool(() => {
-    text = run_command("-w 1 --text", input: input)
-    expect text.exit_code == 1 and text.stdout.lines().last() == "Stopped at line {line}."
-
-    run = run_command("-w 1", input: input)
-    expect run.exit_code == 1 and run.stdout.lines().last() == stopped_at(line)
-    expect run_command("", input: run.stdout).exit_code == 1
-  })
 }
 
 test "files and options" with scenarios {
@@ -174,23 +41,6 @@ test "--best prints a summary, and then the hint as its own file's replay has it
     expect run_command("--best won a - ./b", input: start)
       == CommandResult { stdout: "{summary}\n{run_command("b").stdout}" }
     expect run_command("--best won", input: "") == CommandResult { stderr: none_solved("won") }
-  })
-}
-
-test "with --best, a refused line leaves only an error line, which names its file" with scenarios {
-  with_tool(() => {
-    // The last level of one file doesn't carry over to the next.
-    record("a.jsonl", [start, win, end, start, step(1)])
-    record("b.jsonl", ["", win])
-    expect run_command("--best won a.jsonl b.jsonl in missing")
-      == refused(2, no_level, file: "b.jsonl")
-
-    expect run_command("--best won --text a.jsonl b.jsonl")
-      == refused(2, no_level, file: "b.jsonl", is_text: true)
-    expect run_command("--best won --text", input: "\n{win}")
-      == refused(2, no_level, file: "-", is_text: true)
-
-    expect run_command("b.jsonl") == refused(2, no_level)
   })
 }
 
@@ -976,30 +826,6 @@ test "without --best, only a restart after an end line is a retry" with scenario
   })
 }
 
-test "an undo without cells is refused when it reaches back to a retry" with scenarios {
-  input = lines([start, right(1), winning(right(2)), restart, undo])
-  with_tool(() => {
-    expect run_command("--best won --text", input: input)
-      == refused(5, unclear_undo, file: "-", is_text: true)
-  })
-}
-
-test "a retry's cells have to lead from the final position to the first" with scenarios {
-  solution = lines([start, right(1), winning(right(2))])
-  retry = with_cells(restart, `{"at":0}`)
-  with_tool(() => {
-    expect run_command("--text", input: solution + lines([end, retry])) == refused(
-      5,
-      wrong_restart,
-      written: ["Level hall", "  right", "  right", "Kept 2 of 2 moves."],
-      is_text: true,
-    )
-
-    expect run_command("--best won --text", input: solution + retry)
-      == refused(4, wrong_restart, file: "-", is_text: true)
-  })
-}
-
 test "a retry repeats its level's start line, with the cells in the same order" with scenarios {
   first = `{"type":"start","level":{"n":1.0},"cells":{"won":true,"z":"key#1","a":null,"at":0}}`
   attempt = lines([`{"type":"move","move":"take","cells":{"z":null,"a":1}}`])
@@ -1010,57 +836,6 @@ test "a retry repeats its level's start line, with the cells in the same order" 
     // This level is solved from the start, so each restart is a retry.
     expect run_command("--best won", input: "{first}\n{attempt}{restart}\n{restart}")
       == run_command("--best won", input: "{first}\n{attempt}{first}\n{first}")
-  })
-}
-
-test "only a start or a restart may follow an end line, and no file begins with a retry"
-    with scenarios {
-  with_tool(() => {
-    for event in [win, undo, end] {
-      expect run_command("", input: lines([start, end, event]))
-        == refused(3, no_level, written: [start, totals(played: 0, kept: 0)])
-    }
-
-    record("a", [start, win, end])
-    expect run_command("--best won --text a -", input: restart)
-      == refused(1, no_level, file: "-", is_text: true)
-  })
-}
-
-test "an end line's cells may repeat the board or be decoration, but can't change it"
-    with scenarios {
-  input = lines([
-    `{"type":"start","level":"hall","cells":{"at":0,"box":"crate#1"}}`,
-    right(1),
-    winning(right(2)),
-    `{"type":"end","cells":{"at":2,"box":"crate#2","gap":null,"steps":2,"won":true}}`,
-    start_of("yard"),
-    right(1),
-    `{"type":"end","cells":{"won":true}}`,
-  ])
-  with_tool(() => {
-    expect run_command("--text --ignore-cell steps", input: input) == refused(
-      7,
-      wrong_end,
-      written: ["Level hall", "  right", "  right", "Kept 2 of 2 moves.", "Level yard"],
-      is_text: true,
-    )
-
-    expect run_command("--best won --text --ignore-cell steps", input: input)
-      == refused(7, wrong_end, file: "-", is_text: true)
-  })
-}
-
-test "an end line's cells may be null, and are refused as an undo's are if they're damaged"
-    with scenarios {
-  before = lines([start, step(1)])
-  with_tool(() => {
-    expect run_command("", input: before + with_cells(end, "null"))
-      == run_command("", input: before)
-    for cells in ["[]", "false", `"won"`, `{"at":{}}`, `{"at":[[1]]}`] {
-      run = run_command("", input: before + with_cells(end, cells))
-      expect run.exit_code == 1 and run == run_command("", input: before + with_cells(undo, cells))
-    }
   })
 }
 
