@@ -10,6 +10,7 @@ import ./end_to_end/samples {
   bump, end, kept, left, lever_down, lever_up, lines, record, restart, right, start, start_of, step,
   totals, undo, win, winning, with_cells,
 }
+import ./end_to_end/sessions { Session, random_acts }
 
 pub fn with_tool(scene: fn()) {
   scenarios.run(main, autostart: false, files: [("in", "{start}\n")], scene)
@@ -252,189 +253,6 @@ test "a replay without a restart is better, and each late restart is warned of o
   })
 }
 
-// Generated rounds. The model takes each replay from a run without --best, in which a start line
-// stands for each retry, and works out the rest from what the testers did.
-type Act = left | right | lever | win | lose | undo | restart | end
-data Session { is_yard: Bool, is_moved: Bool, acts: List<Act> }
-
-// An end isn't drawn, since only a restart may follow it.
-fn random_acts(edit rng: random.Rng, fewer_than: Size) -> List<Act> {
-  choices = Act.all.filter(act => act is not :end)
-  without_deep_undos(List.filled_by(rng.below(fewer_than), _ => choices[rng.below(choices.size)]))
-}
-
-fn with_some_ends(edit rng: random.Rng, acts: [Act]) -> List<Act> {
-  var logged = List<Act>()
-  for act in acts {
-    if act is :restart and rng.below(4) == 0 { logged.push(:end) }
-    logged.push(act)
-  }
-
-  logged
-}
-
-fn Session.level(self) -> Str {
-  if @is_yard { "yard" } else { "hall" }
-}
-
-fn Session.log(self) -> List<Text> {
-  first = start_of(@level()).replace("0", if @is_moved { "1" } else { "0" })
-  [first] + @acts.map(act => match act {
-    :left => step(1)
-    :right => step(2)
-    :lever => win.replace("won", "lever")
-    :win => win
-    :lose => win.replace("true", "false")
-    :undo => undo
-    :restart => restart
-    :end => end
-  })
-}
-
-// The acts that haven't been undone or lost to a restart.
-fn standing_acts(acts: [Act]) -> List<Act> {
-  var standing = List<Act>()
-  for act in acts {
-    match act {
-      :undo => standing.pop()
-      :restart => standing.clear()
-      else => standing.push(act)
-    }
-  }
-
-  standing
-}
-
-fn Session.is_solved(self) -> Bool {
-  standing_acts(@acts).last_where(act => act is :win | :lose) is :win
-}
-
-// Whether this act is a move that changed a cell.
-fn Session.is_change(self, index: Int) -> Bool {
-  before = standing_acts(@acts[..index])
-  walked = before.last_where(act => act is :left | :right)
-  match @acts[index] {
-    :left => walked is :right or (walked is none and not @is_moved)
-    :right => walked != Act.right
-    :win | :lose => before.last_where(act => act is :win | :lose) != @acts[index]
-    :lever => not before.has(:lever)
-    :undo | :restart | :end => false
-  }
-}
-
-// Splits the session at its retries.
-fn Session.plays(self) -> List<Session> {
-  var plays = List<Session>(), play = Session { ..self, acts: [] }
-  for act in @acts {
-    if act is :restart and (play.acts.last() is :end or play.is_solved()) {
-      plays.push(replace(edit play, Session { ..self, acts: [] }))
-    } else {
-      play.acts.push(act)
-    }
-  }
-
-  plays + [play]
-}
-
-data Trimmed { session: Session, file: Text, line: Int, replay: List<Text> }
-
-fn Trimmed.of_type(self, kind: Str) -> List<Text> {
-  @replay.filter(line => line.starts_with("\{\"type\":\"{kind}\""))
-}
-
-fn Trimmed.played(self) -> Int {
-  @session.acts.count(act => act is not (:undo | :restart | :end))
-}
-
-fn record_and_trim(file: Text, sessions: [Session], options: Str) -> List<Trimmed> {
-  record(file, sessions.flat_map(session => session.log()))
-  split = sessions.flat_map(session => session.plays())
-  input = lines(split.flat_map(session => session.log()))
-  var rest = run_command(options, input: input).stdout.lines().map(line => "{line}")
-  var plays = List<Trimmed>(), line = 1
-  for session in split {
-    last = rest.find_where(text => text.contains(`"end"`)) else panic("each level ends")
-    later = rest.split_off(last + 1)
-    plays.push(Trimmed { session, file, line, replay: replace(edit rest, later) })
-    line += session.log().size
-  }
-
-  plays
-}
-
-fn expected_puzzle(plays: [Trimmed], version: Int) -> Text {
-  var credits = Map<Text, Int>(), cut = 0
-  for play in plays {
-    for text in play.of_type("note") {
-      note = json.parse(text)
-      cut += note.at("moves").int()
-      span = note.at("lines").items().map(line => line.int() - play.line - 1)
-      cell = note.at("around").items().first() else continue
-      for index in span[0]..=span[1] {
-        if play.session.is_change(index) { credits.increment(cell.text()) }
-      }
-    }
-  }
-
-  stuck = credits.map((cell, moves) => (-moves, copy cell)).sorted()
-  solved = plays.filter(play => play.session.is_solved()).sorted_by(play => {
-    (min(play.of_type("restart").size, 1), play.of_type("move").size, play.played())
-  })
-
-  shown = solved.first() else plays[0]
-  summary = json.object()
-    .text("type", "puzzle")
-    .text("level", shown.session.level())
-    .int("version", version)
-    .text("file", shown.file)
-    .int("line", shown.line)
-    .int("plays", plays.size)
-    .int("solved", solved.size)
-    .int("played", plays.sum(play => play.played()))
-    .int("cut", cut)
-    .raw_list("stuck", stuck.map(((moves, cell)) => "\{\"cell\":\"{cell}\",\"moves\":{-moves}}"))
-    .finish()
-  "{summary}\n{if solved.is_empty() { "" } else { lines(shown.replay) }}"
-}
-
-fn expected_round(plays: [Trimmed]) -> Text {
-  var expected = "", levels = List<Bool>()
-  for (level, _), group in plays.group_by(play => (play.session.is_yard, play.session.is_moved)) {
-    levels.push(level)
-    expected.add(expected_puzzle(group, version: levels.count(other => other == level)))
-  }
-
-  expected
-}
-
-test "a round's output is the model's, and can be read again" with scenarios {
-  var rng = random.new(each(0..30))
-  files = List.filled_by(3, _ => List.filled_by(rng.below(7), _ => {
-    acts = random_acts(edit rng, fewer_than: 12)
-    Session {
-      is_yard: rng.below(2) == 0,
-      is_moved: rng.below(2) == 0,
-      acts: with_some_ends(edit rng, acts),
-    }
-  }))
-
-  options = "--trust-undos --undo-depth 1 --window {each(1, 9)}"
-  with_tool(() => {
-    var plays = List<Trimmed>()
-    for index, file in ["c", "a", "b"] {
-      plays.append(record_and_trim(file, files[index], options))
-    }
-
-    best = run_command("--best won {options} c a b")
-    expect best.exit_code == 0 and best.stdout == expected_round(plays)
-    expect best.stderr.count("too late") == plays.sum(play => play.of_type("restart").size)
-
-    again = run_command("--best won", input: best.stdout)
-    expect again.exit_code == 0
-    expect again.stdout.count(`"plays":1,"solved":1`) == best.stdout.count(`"end"`)
-  })
-}
-
 test "adding bumps anywhere in a round leaves stuck as it was" with scenarios {
   var rng = random.new(each(0..20))
   log = Session {
@@ -466,16 +284,6 @@ test "adding bumps anywhere in a round leaves stuck as it was" with scenarios {
 
     expect stuck[0] == stuck[1]
   })
-}
-
-// With an undo depth of 1, the second of two undos in a row could be refused.
-fn without_deep_undos(acts: [Act]) -> List<Act> {
-  var allowed = List<Act>()
-  for act in acts {
-    if act is not :undo or allowed.last() != act { allowed.push(act) }
-  }
-
-  allowed
 }
 
 test "--min-note ends a level with the small notes that no larger one follows" with scenarios {
@@ -699,62 +507,6 @@ test "--min-note folds a hint's notes, and leaves its summary alone" with scenar
       win,
     ])
     expect run_command("--best won --min-note 3 --text a.jsonl b.jsonl") == CommandResult { stdout }
-  })
-}
-
-// One note for all of these, which has the last one's cells.
-fn combined_note(texts: [Text], after: Int) -> Text {
-  notes = texts.map(text => json.parse(text))
-  last = notes[notes.size - 1]
-  bounds = notes.flat_map(part => part.at("lines").items().map(line => line.int()))
-  var note = json.object()
-    .text("type", "note")
-    .int("after", after)
-    .ints("lines", [bounds[0], bounds[bounds.size - 1]])
-  for count in ["moves", "round_trips", "undos", "restarts"] {
-    note = note.int(count, notes.sum(part => part.at(count).int()))
-  }
-
-  note.raw("around", last.at("around").json()).finish()
-}
-
-// What --min-note should make of a run's output, with or without --best.
-fn expected_folding(output: Str, min_note: Int) -> Text {
-  var expected = List<Text>(), notes = List<Text>()
-  for line in output.lines() {
-    entry = json.parse(line)
-    kind = entry.at("type").text()
-    if kind == "note" { notes.push(line) }
-    if kind == "note" and entry.at("moves").int() >= min_note {
-      expected.push(combined_note(replace(edit notes, []), entry.at("after").int()))
-    } else if kind == "end" and not notes.is_empty() {
-      expected.push(combined_note(replace(edit notes, []), entry.at("kept").int()))
-    }
-
-    if kind != "note" { expected.push(line) }
-  }
-
-  lines(expected)
-}
-
-test "--min-note changes a run's output as the model does, and nothing else" with scenarios {
-  var rng = random.new(each(0..20))
-  input = List
-    .filled_by(4, _ => {
-      acts = random_acts(edit rng, fewer_than: 40)
-      is_yard = rng.below(2) == 0
-      lines(Session { is_yard, is_moved: false, acts }.log())
-    })
-    .join("")
-
-  options = "--trust-undos --undo-depth 1 --window {each(1, 9)} {each("", "--best won")}"
-  with_tool(() => {
-    plain = run_command(options, input: input)
-    expect plain.exit_code == 0
-    for size in [1, 2, 4, 99] {
-      expect run_command("{options} --min-note {size}", input: input)
-        == CommandResult { stdout: expected_folding(plain.stdout, size), stderr: plain.stderr }
-    }
   })
 }
 
