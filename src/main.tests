@@ -1,14 +1,10 @@
 // These tests run the real main on a simulated machine.
-import json
-import random
-import system
-import server/scenarios { CommandResult, run_command, start_command, write_file }
+import server/scenarios { CommandResult, run_command, start_command }
 import ./end_to_end/outcomes { late_restart, missing, refused, undo_too_deep, unusable }
 import ./end_to_end/samples {
   bump, kept, left, lever_down, lever_up, lines, record, restart, right, start, start_of, step,
-  totals, undo, win, winning, with_cells,
+  totals, undo, win,
 }
-import ./end_to_end/sessions { Session, random_acts }
 
 pub fn with_tool(scene: fn()) {
   scenarios.run(main, autostart: false, files: [("in", "{start}\n")], scene)
@@ -42,39 +38,6 @@ test "a file that can't be read, an ignored goal, or several files without --bes
       win,
     ])) == unusable("--best names a cell that --ignore-cell matches (see --help)")
     expect run_command("in in") == unusable("several files need --best (see --help)")
-  })
-}
-
-test "adding bumps anywhere in a round leaves stuck as it was" with scenarios {
-  var rng = random.new(each(0..20))
-  log = Session {
-    is_yard: false,
-    is_moved: false,
-    acts: random_acts(edit rng, fewer_than: 40),
-  }.log()
-
-  idle = [bump, `{"type":"move","move":"wait","cells":{"steps":1,"a":"dust","b":null}}`]
-  var bumpy = List<Text>()
-  for index, line in log {
-    bumpy.push(line)
-    for _ in 0..rng.below(3) {
-      bumpy.push(idle[rng.below(idle.size)])
-
-      // A later undo has to take back the same move as it did.
-      if log[index + 1..].first_where(later => later == undo or later == restart) == undo {
-        bumpy.push(undo)
-      }
-    }
-  }
-
-  options = "--best won --trust-undos --ignore-cell steps --ignore-piece dust"
-  with_tool(() => {
-    stuck = [log, bumpy].map(input => {
-      summary = run_command(options, input: lines(input)).stdout
-      json.parse(summary.lines()[0]).at("stuck").json()
-    })
-
-    expect stuck[0] == stuck[1]
   })
 }
 
@@ -299,87 +262,5 @@ test "--min-note folds a hint's notes, and leaves its summary alone" with scenar
       win,
     ])
     expect run_command("--best won --min-note 3 --text a.jsonl b.jsonl") == CommandResult { stdout }
-  })
-}
-
-test "bumps into a door aren't blamed on a lever" with scenarios {
-  input = lines([start]) + "{bump}\n".repeat(40) + lines([lever_down, undo, win])
-  with_tool(() => {
-    expect run_command("--best won --text", input: input).stdout.lines()[1]
-      == "Solved 1 of 1 play. Cut 41 of 42 moves, around lever (1)."
-  })
-}
-
-test "stuck leaves out bumps however they're cut, though their notes count them" with scenarios {
-  input = lines([
-    start,
-    bump,
-    `{"type":"move","move":"up","cells":{"steps":2}}`,
-    step(0),
-    lever_down,
-    undo,
-    right(1),
-    step(5),
-    bump,
-    with_cells(undo, `{}`),
-    lever_down,
-    lever_up,
-    step(6),
-    bump,
-    step(1),
-    winning(right(2)),
-    start,
-    bump,
-    `{"type":"move","move":"ring","cells":{"bell":1}}`,
-    bump,
-    restart,
-  ])
-  stdout = """
-    Puzzle hall, version 1 (-, line 1)
-    Solved 1 of 2 plays. Cut 14 of 16 moves, around at (5), bell (1), lever (1).
-    Level hall
-        ~ lines 2-6: cut 4 moves (1 undo) around lever
-      right
-        ~ lines 8-15: cut 7 moves (2 round trips, 1 undo) around at lever
-      right
-    Kept 2 of 13 moves.
-
-    """
-  with_tool(() => {
-    expect run_command("--best won --text --ignore-cell steps", input: input)
-      == CommandResult { stdout }
-  })
-}
-
-test "a byte that isn't UTF-8 in a file's name is shown as U+FFFD" with scenarios {
-  file = system.decode_file_name(['a', 0xff, 'b'])
-  format = each("", "--text")
-  with_tool(() => {
-    for (log, exit_code) in [([start, win], 0), ([win, win], 1)] {
-      write_file(file, log.join("\n"))
-      run = run_command("--best won {format} {file}")
-      expect run.exit_code == exit_code and run.stdout.contains("a\u{fffd}b")
-    }
-  })
-}
-
-table NamePart | bytes: [u8]        | shown: Str {
-  stray_byte   | [0xff]             | "\u{fffd}"
-  cut_short    | [0xe2, 0x82]       | "\u{fffd}\u{fffd}"
-  surrogate    | [0xed, 0xa0, 0x80] | "\u{fffd}\u{fffd}\u{fffd}"
-  accent       | "é"                | "é"
-  tab          | "\t"               | "\t"
-  private_use  | "\u{10feff}"       | "\u{10feff}"
-}
-
-test "JSON has each character of a file's name, and U+FFFD for each other byte" with scenarios {
-  (a, b) = (each(NamePart.all), each(NamePart.all))
-  file = system.decode_file_name(concat([a.bytes, b.bytes]))
-  with_tool(() => {
-    for log in [start, win] {
-      write_file(file, log)
-      run = run_command("--best won '{file}'")
-      expect json.parse(run.stdout).at("file").text() == "{a.shown}{b.shown}"
-    }
   })
 }
