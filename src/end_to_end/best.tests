@@ -53,6 +53,29 @@ test "puzzles differ by their level and their meaningful starting cells" with sc
   })
 }
 
+test "a file that's given twice counts twice, and each restart of a solved start is a play"
+    with scenarios {
+  input = lines([`{"type":"start","level":"porch","cells":{"won":true}}`, restart, restart])
+  stdout = """
+    Puzzle hall, version 1 (a.jsonl, line 1)
+    Solved 2 of 2 plays. Cut 2 of 4 moves, around at (2).
+    Level hall
+        ~ lines 2-3: cut 1 move (1 undo) around at
+      right
+    Kept 1 of 2 moves.
+    Puzzle porch, version 1 (-, line 1)
+    Solved 3 of 3 plays. Cut 0 of 0 moves.
+    Level porch
+    Kept 0 of 0 moves.
+
+    """
+  with_tool(() => {
+    record("a.jsonl", [start, left(-1), undo, winning(right(1))])
+    expect run_command("--best won --text a.jsonl - a.jsonl", input: input)
+      == CommandResult { stdout }
+  })
+}
+
 test "the cell of --best is a name, and not a pattern" with scenarios {
   input = lines([start, win.replace("won", "wed"), start, win.replace("won", "w*")])
   with_tool(() => {

@@ -23,6 +23,50 @@ test "swapping two crates is a round trip, unless something meaningful differs" 
   })
 }
 
+test "a swap of crates is cut, and a walk that flips a switch is kept" with scenarios {
+  input = lines([
+    `{"type":"start","level":"store","cells":{"at":0,"a":"crate#1","b":"crate#2","switch":false}}`,
+    `{"type":"move","move":"lift","cells":{"a":null,"hands":"crate#1"}}`,
+    `{"type":"move","move":"slide","cells":{"a":"crate#2","b":null}}`,
+    `{"type":"move","move":"drop","cells":{"b":"crate#1","hands":null}}`,
+    `{"type":"move","move":"right","cells":{"at":1,"switch":true}}`,
+    left(0),
+  ])
+  stdout = """
+    Level store
+        ~ lines 2-4: cut 3 moves (1 round trip) around a b hands
+      right
+      left
+    Kept 2 of 5 moves.
+
+    """
+  with_tool(() => {
+    expect run_command("--text", input: input) == CommandResult { stdout }
+  })
+}
+
+test "a number's spelling and a list's order count, and decoration outranks --distinct"
+    with scenarios {
+  input = lines([
+    `{"type":"start","level":"shelf","cells":{"dial":1,"stack":["a","b"],"floor":"dust#1"}}`,
+    `{"type":"move","move":"turn","cells":{"dial":1.0}}`,
+    `{"type":"move","move":"flip","cells":{"stack":["b","a"]}}`,
+    `{"type":"move","move":"sweep","cells":{"floor":"dust#2"}}`,
+  ])
+  stdout = """
+    Level shelf
+      turn
+      flip
+        ~ line 4: cut 1 move
+    Kept 2 of 3 moves.
+
+    """
+  with_tool(() => {
+    expect run_command("--text --ignore-piece dust --distinct dust", input: input)
+      == CommandResult { stdout }
+  })
+}
+
 test "trading one key for another is kept, however --distinct names the keys" with scenarios {
   input = lines([
     `{"type":"start","level":1,"cells":{"hands":"key#1","floor":"key#2"}}`,

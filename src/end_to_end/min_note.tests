@@ -4,7 +4,7 @@ import ../main { with_tool }
 import ./outcomes { late_restart, refused, undo_too_deep }
 import ./samples {
   bump, kept, left, lever_down, lever_up, lines, record, restart, right, start, start_of, step,
-  totals, undo, win,
+  totals, undo, win, winning,
 }
 
 test "--min-note takes a whole number of at least 1, and is in the help" with scenarios {
@@ -139,6 +139,29 @@ test "--min-note ends a level with the small notes that no larger one follows" w
     for size in [2, 3, Int.max_value()] {
       expect run_command("--min-note {size}", input: input) == CommandResult { stdout }
     }
+  })
+}
+
+test "a closing note has the cells of the last small note in it" with scenarios {
+  input = lines([
+    start,
+    lever_down,
+    lever_up,
+    right(1),
+    `{"type":"move","move":"open","cells":{"door":true}}`,
+    undo,
+    winning(right(2)),
+  ])
+  stdout = """
+    Level hall
+      right
+      right
+        ~ lines 2-6: cut 3 moves (1 round trip, 1 undo) around door
+    Kept 2 of 5 moves.
+
+    """
+  with_tool(() => {
+    expect run_command("--text --min-note 3", input: input) == CommandResult { stdout }
   })
 }
 

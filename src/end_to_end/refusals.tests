@@ -2,7 +2,7 @@
 import server/scenarios { run_command }
 import ../main { with_tool }
 import ./outcomes { no_level, refused, stopped_at, undo_too_deep }
-import ./samples { end, kept, lines, record, restart, start, step, totals, undo, win }
+import ./samples { end, kept, lines, record, restart, right, start, step, totals, undo, win }
 
 test "a recording that can't be followed is refused, and its replay has no end line"
     with scenarios {
@@ -15,6 +15,14 @@ test "a recording that can't be followed is refused, and its replay has no end l
       == refused(1, `"cells.at": must be a piece: a string, a number, true or false`)
     expect run_command("-w 1", input: deep) == refused(5, undo_too_deep, written: [start])
     expect run_command("-w 1 --undo-depth 2", input: deep).exit_code == 0
+  })
+}
+
+test "an undo past --undo-depth is refused, however large the window is" with scenarios {
+  input = lines([start, right(1), right(2), undo, undo])
+  with_tool(() => {
+    expect run_command("--undo-depth 1", input: input)
+      == refused(5, undo_too_deep, written: [start])
   })
 }
 

@@ -70,6 +70,21 @@ test "without --min-note, a bump keeps its own note" with scenarios {
   })
 }
 
+test "a return to a position from before the window is kept" with scenarios {
+  input = lines([start, right(1), right(2), right(3), left(2), left(1), left(0)])
+  stdout = """
+    Level hall
+      right
+        ~ lines 3-6: cut 4 moves (2 round trips) around at
+      left
+    Kept 2 of 6 moves.
+
+    """
+  with_tool(() => {
+    expect run_command("--text -w 3", input: input) == CommandResult { stdout }
+  })
+}
+
 test "a restart that comes too late stays in the replay, with a warning" with scenarios {
   input = lines([start, step(1), step(2), step(3), restart, step(4)])
   with_tool(() => {

@@ -1,7 +1,7 @@
 // Generated sessions at one level, and what their testers did. This shares no code with the
 // program.
 import random
-import ./samples { end, left, restart, right, start_of, step, undo, win }
+import ./samples { end, restart, start_of, step, undo, win }
 
 pub type Act = left | right | lever | win | lose | undo | restart | end
 pub data Session { is_yard: Bool, is_moved: Bool, acts: List<Act> }
