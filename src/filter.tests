@@ -61,6 +61,21 @@ fn checked_line(kind: Str, listed: Listed, from: Position, to: Position) -> Text
   "\{\"type\":\"{kind}\",\"cells\":\{{cells}}}"
 }
 
+// Lines of this kind whose cells lead to each possible position, with that position.
+fn lines_to_each_position(kind: Str, from: Position) -> List<(Text, Position)> {
+  var lines = List<(Text, Position)>()
+  for a in [Contents.nothing, :crate, :key] {
+    for b in [Contents.nothing, :crate, :key] {
+      to = Position { a: a.meant, b: b.meant }
+      for listed in [Listed.changed_cells, :all_cells] {
+        lines.push((checked_line(kind, listed, from, to), to))
+      }
+    }
+  }
+
+  lines
+}
+
 fn log_of(playtest: Playtest, lines_before: Int = 0, rule: UndoRule = UndoRule {}) -> List<Text> {
   positions = positions_of(playtest, rule)
   var log: List<Text> = [start_line(playtest.first_a.logged)]
@@ -345,6 +360,26 @@ fn check(playtest: Playtest, limits: Limits) {
   expect trim(log_of(playtest), limits) == expected_outcome(playtest, limits)
 }
 
+// One playtest of several in a recording. A retry has a restart line in place of its start line.
+data Part { playtest: Playtest, retry_line: Text? = none }
+
+fn check_parts(parts: [Part], limits: Limits) {
+  var log = List<Text>(), expected = Outcome.replay([])
+  for part in parts {
+    if expected is :replay(earlier) {
+      is_retry = part.retry_line is not none
+      next = expected_outcome(part.playtest, limits, log.size, is_retry)
+      expected = if next is :replay(more) { :replay(earlier + more) } else { next }
+    }
+
+    var lines = log_of(part.playtest, lines_before: log.size)
+    if part.retry_line is some(line) { lines[0] = line }
+    log.append(lines)
+  }
+
+  expect trim(log, limits) == expected
+}
+
 fn trusting(limits: Limits) -> Limits { Limits { ..limits, trusts_undos: true } }
 
 // Many playtests have an unclear undo somewhere, and only a trusting run gets to their end.
@@ -376,19 +411,8 @@ test "nothing carries over from one level to the next" (
   window: SmallLimit,
   undo_depth: SmallLimit,
 ) {
-  for limits in both_ways(Limits { window, undo_depth }) {
-    var log = List<Text>(), expected = Outcome.replay([])
-    for playtest in playtests {
-      if expected is :replay(earlier) {
-        next = expected_outcome(playtest, limits, lines_before: log.size)
-        expected = if next is :replay(more) { :replay(earlier + more) } else { next }
-      }
-
-      log.append(log_of(playtest, lines_before: log.size))
-    }
-
-    expect trim(log, limits) == expected
-  }
+  parts = playtests.map(playtest => Part { playtest })
+  for limits in both_ways(Limits { window, undo_depth }) { check_parts(parts, limits) }
 }
 
 test "a restart after an end line begins the level again, as a start line would" (
@@ -397,27 +421,16 @@ test "a restart after an end line begins the level again, as a start line would"
   window: SmallLimit,
   undo_depth: SmallLimit,
 ) {
-  for limits in both_ways(Limits { window, undo_depth }) {
-    var log = List<Text>(), expected = Outcome.replay([]), ended_at: Position? = none
-    for (listed, steps) in attempts {
-      playtest = Playtest { first_a, steps, has_end_line: true }
-      if expected is :replay(earlier) {
-        next = expected_outcome(playtest, limits, log.size, is_retry: ended_at is not none)
-        expected = if next is :replay(more) { :replay(earlier + more) } else { next }
-      }
-
-      positions = positions_of(playtest)
-      var attempt = log_of(playtest, lines_before: log.size)
-      if ended_at is some(from) {
-        attempt[0] = checked_line("restart", listed, from, positions[0])
-      }
-
-      log.append(attempt)
-      ended_at = positions.last()
-    }
-
-    expect trim(log, limits) == expected
+  var parts = List<Part>(), ended_at: Position? = none
+  for (listed, steps) in attempts {
+    playtest = Playtest { first_a, steps, has_end_line: true }
+    positions = positions_of(playtest)
+    retry_line = ended_at.map(from => checked_line("restart", listed, from, positions[0]))
+    parts.push(Part { playtest, retry_line })
+    ended_at = positions.last()
   }
+
+  for limits in both_ways(Limits { window, undo_depth }) { check_parts(parts, limits) }
 }
 
 test "an undo or a restart is refused just when its cells lead somewhere else" (
@@ -433,17 +446,11 @@ test "an undo or a restart is refused just when its cells lead somewhere else" (
   }
 
   positions = positions_of(Playtest { first_a, steps: steps + [step] })
-  for a in [Contents.nothing, :crate, :key] {
-    for b in [Contents.nothing, :crate, :key] {
-      for listed in [Listed.changed_cells, :all_cells] {
-        logged = Position { a: a.meant, b: b.meant }
-        last_line = checked_line(kind, listed, positions[steps.size], logged)
-        outcome = run(log_of(playtest) + [last_line], trusting(limits_that_fit(playtest)))
-        is_right = logged == positions[steps.size + 1]
-        expect outcome.problem == if is_right { none } else { problem }
-        expect outcome.replay.any(line => line.contains(`"end"`)) == is_right
-      }
-    }
+  for (last_line, logged) in lines_to_each_position(kind, positions[steps.size]) {
+    outcome = run(log_of(playtest) + [last_line], trusting(limits_that_fit(playtest)))
+    is_right = logged == positions[steps.size + 1]
+    expect outcome.problem == if is_right { none } else { problem }
+    expect outcome.replay.any(line => line.contains(`"end"`)) == is_right
   }
 }
 
@@ -454,17 +461,12 @@ test "an end line is refused just when its cells disagree with the board" (
   playtest = Playtest { first_a, steps }
   limits = trusting(limits_that_fit(playtest))
   now = positions_of(playtest)[steps.size]
-  for a in [Contents.nothing, :crate, :key] {
-    for b in [Contents.nothing, :crate, :key] {
-      for listed in [Listed.changed_cells, :all_cells] {
-        logged = Position { a: a.meant, b: b.meant }
-        outcome = run(log_of(playtest) + [checked_line("end", listed, now, logged)], limits)
-        if logged == now {
-          expect outcome == run(log_of(playtest), limits)
-        } else {
-          expect outcome.problem is :wrong_end and outcome.replay == [start_line(first_a.meant)]
-        }
-      }
+  for (last_line, logged) in lines_to_each_position("end", now) {
+    outcome = run(log_of(playtest) + [last_line], limits)
+    if logged == now {
+      expect outcome == run(log_of(playtest), limits)
+    } else {
+      expect outcome.problem is :wrong_end and outcome.replay == [start_line(first_a.meant)]
     }
   }
 }
