@@ -58,18 +58,20 @@ def peak_memory(turn, turn_count, *options):
     return usage.ru_maxrss
 
 
-for name, turn in TURNS.items():
-    short, long = peak_memory(turn, 50_000), peak_memory(turn, 400_000)
+def check_no_growth(name, turn, *options):
+    short, long = (peak_memory(turn, count, *options) for count in (50_000, 400_000))
     assert long <= short * 1.25, "%s: memory grew from %d to %d" % (name, short, long)
+
+
+for name, turn in TURNS.items():
+    check_no_growth(name, turn)
 
 # Every note is small, so they all wait for the level's end.
 small_detour = lambda n: [move(n, 1), UNDO, move("at", n)]
-short, long = (peak_memory(small_detour, count, "--min-note", "2") for count in (50_000, 400_000))
-assert long <= short * 1.25, "small notes: memory grew from %d to %d" % (short, long)
+check_no_growth("small notes", small_detour, "--min-note", "2")
 
 won_again = lambda n: [move(n, 1), move("won", "true"), RESTART]
-short, long = (peak_memory(won_again, count, "--best", "won") for count in (50_000, 400_000))
-assert long <= short * 1.25, "retries after wins: memory grew from %d to %d" % (short, long)
+check_no_growth("retries after wins", won_again, "--best", "won")
 
 lean_turn = lambda n: [move("at", '["crate",%d]' % n)]
 lean = peak_memory(lean_turn, 2000)
