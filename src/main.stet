@@ -6,6 +6,7 @@ import system
 import ./filter { Filter }
 import ./folding { Folding }
 import ./meaning { Meaning }
+import ./messages { log, log_at, program_name, warn_of_late_restart, warn_of_none_solved }
 import ./puzzle { Puzzle }
 import ./recording
 import ./replay { Entry }
@@ -73,11 +74,6 @@ fn name_of(file: cli.FileOrDash?) -> Text {
 // Only --best names the file.
 data BadLine { file: Text?, line: Int, reason: LogLine }
 
-fn log_at(file: Text?, line: Int, message: LogLine) {
-  prefix = if file is some(name) { "{name}: " } else { "" }
-  Log.line("trim-wandering: {system.unquoted_line(prefix)}line {line}: {message}")
-}
-
 spec fn is_all_followed() -> Bool {
   recording.read_event never failed and Filter.follow never failed
 }
@@ -121,11 +117,11 @@ fn trim(file: cli.FileOrDash?, options: Options, receive: fn([Entry], Int) fails
     last Filter.finish returned entries and last hand_over(entries) returned _
   }
 
-  claim before hand_over(_, _, line_number, _) { line_number == recording.read_event.calls.size }
+  claim before hand_over(_, line_number, _) { line_number == recording.read_event.calls.size }
 
   // A line that can't be followed fails the run, and no more of the replay is handed over.
   claim if succeeds { is_all_followed() }
-  claim before hand_over(_, _, _, _) { is_all_followed() }
+  claim before hand_over(_, _, _) { is_all_followed() }
   claim if fails BadLine(bad) {
     not is_all_followed() and bad.line == recording.read_event.calls.size
   }
@@ -150,17 +146,15 @@ fn trim(file: cli.FileOrDash?, options: Options, receive: fn([Entry], Int) fails
       fail BadLine { file: name, line, reason: problem.message }
     }
 
-    hand_over(entries, name, line, receive)
+    if entries.has(:restart(line)) { warn_of_late_restart(name, line) }
+    hand_over(entries, line, receive)
   })
 
-  hand_over(filter.finish(), name, line, receive)
+  hand_over(filter.finish(), line, receive)
 }
 
-fn hand_over(entries: [Entry], file: Text?, line: Int, receive: fn([Entry], Int) fails io.Error) {
-  if entries.has(:restart(line)) {
-    log_at(file, line, "this restart came too late to cut, so use a larger --window")
-  }
-
+// A claim can't name a function parameter, so `trim` calls `receive` through this.
+fn hand_over(entries: [Entry], line: Int, receive: fn([Entry], Int) fails io.Error) {
   receive(entries, line)
 }
 
@@ -227,11 +221,6 @@ fn read_round(goal: Text, options: Options) -> Round {
   }
 
   round
-}
-
-fn warn_of_none_solved(goal: Text) {
-  cell = system.unquoted_line(goal)
-  Log.line("trim-wandering: no play was solved, so check that {cell} is the cell that becomes true")
 }
 
 fn write_puzzles(puzzles: [Puzzle], options: Options, print: fn([u8]) fails io.Error) {
@@ -347,10 +336,16 @@ fn run(options: Options, print: fn([u8]) fails io.Error) {
 fn refuse(bad: BadLine, options: Options) -> u8 {
   log_at(bad.file, bad.line, bad.reason)
   io.with_stdout(print => write(:error(bad.file, bad.line), options, print)) catch reason {
-    return io.report(2, "trim-wandering: {reason}")
+    return report_io_error(reason)
   }
 
   1
+}
+
+// Says which read or write failed. Returns the exit code.
+fn report_io_error(error: io.Error) -> u8 {
+  log("{error}")
+  2
 }
 
 fn main() -> u8 {
@@ -364,11 +359,11 @@ fn main() -> u8 {
       and any trim failed BadLine(bad) { file == bad.file and line == bad.line }
   }
 
-  options = cli.read<Options>("trim-wandering") catch e { return cli.report(e) }
+  options = cli.read<Options>(program_name) catch e { return cli.report(e) }
   io.with_stdout(print => run(options, print)) catch e {
     return match e {
       BadLine(bad) => refuse(bad, options)
-      io.Error(reason) => io.report(2, "trim-wandering: {reason}")
+      io.Error(reason) => report_io_error(reason)
     }
   }
 
