@@ -5,71 +5,13 @@ import io
 import system
 import ./filter { Filter }
 import ./folding { Folding }
-import ./meaning { Meaning }
 import ./messages { log, log_at, program_name, warn_of_late_restart, warn_of_none_solved }
+import ./options { Options }
 import ./puzzle { Puzzle }
 import ./recording
 import ./replay { Entry }
 import ./round { Round }
-import ./trimmer { Limits, MoveLimit }
-
-// Cuts undone moves and round trips out of a playtest recording, and prints the shorter replay.
-data Options {
-  files: List<cli.FileOrDash>,  // the recording, or several with --best, or else standard input
-  best: Text?,                  // summarize each puzzle, with its best play that leaves CELL true
-  window: MoveLimit = 10_000,   // cut round trips of up to N moves
-  undo_depth: MoveLimit?,       // let the latest N moves be undone (default: the window)
-  trust_undos: Bool,            // follow an undo without cells even if it's unclear
-  ignore_cell: List<Text>,      // cells with names like this are decoration
-  ignore_piece: List<Text>,     // pieces like this are decoration
-  distinct: List<Text>,         // pieces like this aren't interchangeable, and keep their numbers
-  min_note: MoveLimit?,         // fold notes of fewer than N moves into the next of N or more
-  text: Bool,                   // print moves and notes for a person to read, and not JSON
-}
-  where best is not none or files.size <= 1, "several files need --best",
-    not is_ignored(best, ignore_cell), "--best names a cell that --ignore-cell matches"
-
-fn is_ignored(cell: Text?, ignored_cells: List<Text>) -> Bool {
-  cell is some(name) and not (Meaning { ignored_cells }).has_cell(name)
-}
-
-Options is cli.Cli {
-  files as "FILE",
-  best as "--best CELL",
-  window as "-w --window N",
-  undo_depth as "--undo-depth N",
-  ignore_cell as "--ignore-cell PATTERN",
-  ignore_piece as "--ignore-piece PATTERN",
-  distinct as "--distinct PATTERN",
-  min_note as "--min-note N"
-}
-
-fn Options.limits(self) -> Limits {
-  Limits { window: @window, undo_depth: @undo_depth else @window, trusts_undos: @trust_undos }
-}
-
-fn Options.meaning(self) -> Meaning {
-  Meaning { ignored_cells: @ignore_cell, ignored_pieces: @ignore_piece, distinct_pieces: @distinct }
-}
-
-fn Options.folding(self) -> Folding? {
-  claim result?.min_moves == @min_note
-  claim if result is some(fresh) { fresh.added.is_empty() and fresh.waiting is none }
-
-  Folding(try @min_note)
-}
-
-// The files to read. None stands for standard input.
-fn Options.recordings(self) -> List<cli.FileOrDash?> {
-  claim result.size == max(@files.size, 1)
-  claim every i in 0..result.size { identical(result[i], @files.get(i)) }
-
-  if @files.is_empty() { [none] } else { @files.map(file => some(file)) }
-}
-
-fn name_of(file: cli.FileOrDash?) -> Text {
-  if file is some(given) { given.text() } else { "-" }
-}
+import ./source { Source }
 
 // Only --best names the file.
 data BadLine { file: Text?, line: Int, reason: LogLine }
@@ -79,7 +21,7 @@ spec fn is_all_followed() -> Bool {
 }
 
 // Trims one recording. As entries come due, `receive` gets them and the latest line's number.
-fn trim(file: cli.FileOrDash?, options: Options, receive: fn([Entry], Int) fails io.Error) {
+fn trim(source: Source, options: Options, receive: fn([Entry], Int) fails io.Error) {
   // One filter sees the whole recording, with the options that were given. A second filter, or
   // an extra finish, could drop the moves that were being held.
   claim Filter.new.calls.size <= 1 and Filter.finish.calls.size <= 1
@@ -127,13 +69,13 @@ fn trim(file: cli.FileOrDash?, options: Options, receive: fn([Entry], Int) fails
   }
 
   claim if fails BadLine(bad) {
-    if options.best is none { bad.file is none } else { bad.file == name_of(file) }
+    if options.best is none { bad.file is none } else { bad.file == source.name() }
   }
 
   meant = options.meaning()
-  name = if options.best is none { none } else { some(name_of(file)) }
+  name = if options.best is none { none } else { some(source.name()) }
   var filter = Filter(options.limits(), options.best), line = 0
-  io.reader_or_stdin(file?.path()).each_line(bytes => {
+  source.open().each_line(bytes => {
     // Each line is parsed whole.
     claim recording.read_event(bytes) called
 
@@ -159,7 +101,7 @@ fn hand_over(entries: [Entry], line: Int, receive: fn([Entry], Int) fails io.Err
 }
 
 // Writes one recording's replay as it goes.
-fn write_replay(file: cli.FileOrDash?, options: Options, print: fn([u8]) fails io.Error) {
+fn write_replay(source: Source, options: Options, print: fn([u8]) fails io.Error) {
   claim trim.calls.size <= 1
   claim before trim(_, given, _) { identical(given, options) }
   claim if succeeds { trim returned _ }
@@ -183,7 +125,7 @@ fn write_replay(file: cli.FileOrDash?, options: Options, print: fn([u8]) fails i
   claim before write_folded(_, used, _, _) { used?.min_moves == options.min_note }
 
   var notes = options.folding()
-  trim(file, options, (entries, _) => {
+  trim(source, options, (entries, _) => {
     invariant notes?.min_moves == options.min_note
 
     write_folded(entries, edit notes, options, print)
@@ -192,8 +134,8 @@ fn write_replay(file: cli.FileOrDash?, options: Options, print: fn([u8]) fails i
 
 fn read_round(goal: Text, options: Options) -> Round {
   // Each file is trimmed once, in the order given, with all the options.
-  claim before trim(file, given, _) {
-    identical(file, options.files.get(trim.calls.size)) and identical(given, options)
+  claim before trim(source, given, _) {
+    identical(source, options.source_at(trim.calls.size)) and identical(given, options)
   }
 
   claim if succeeds {
@@ -215,9 +157,9 @@ fn read_round(goal: Text, options: Options) -> Round {
   }
 
   var round = Round(goal)
-  for file in options.recordings() {
-    name = name_of(file)
-    trim(file, options, (entries, line) => round.add_all(entries, name, line))
+  for source in options.sources() {
+    name = source.name()
+    trim(source, options, (entries, line) => round.add_all(entries, name, line))
   }
 
   round
@@ -301,8 +243,8 @@ fn write(entry: Entry, options: Options, print: fn([u8]) fails io.Error) {
 }
 
 fn run(options: Options, print: fn([u8]) fails io.Error) {
-  claim before write_replay(file, given, _) {
-    options.best is none and identical(file, options.files.first()) and identical(given, options)
+  claim before write_replay(source, given, _) {
+    options.best is none and identical(source, options.source_at(0)) and identical(given, options)
   }
 
   // With --best, every file is read before anything is written.
@@ -328,7 +270,7 @@ fn run(options: Options, print: fn([u8]) fails io.Error) {
     if not round.puzzles.is_any_solved() { warn_of_none_solved(goal) }
     write_puzzles(round.puzzles.list, options, print)
   } else {
-    write_replay(options.files.first(), options, print)
+    write_replay(options.sources()[0], options, print)
   }
 }
 
