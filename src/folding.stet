@@ -29,6 +29,14 @@ spec fn without_notes(entries: [Entry]) -> [Entry] {
 
 pub fn Folding.new(min_moves: MoveLimit) -> Folding { Folding { min_moves } }
 
+// A new folding for one replay, or none without --min-note.
+pub fn folding_for(min_note: MoveLimit?) -> Folding? {
+  claim result?.min_moves == min_note
+  claim if result is some(fresh) { fresh.added.is_empty() and fresh.waiting is none }
+
+  Folding(try min_note)
+}
+
 // Takes the replay's next entry, and returns those to write in its place.
 pub fn Folding.add(edit self, take entry: Entry) -> List<Entry> {
   claim identical(@added, old @added + [old entry])

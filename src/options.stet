@@ -1,7 +1,7 @@
 // The command line. The comments on Options and its fields are the text of --help.
 import cli
-import ./folding { Folding }
 import ./meaning { Meaning }
+import ./output { Format }
 import ./source { Source }
 import ./trimmer { Limits, MoveLimit }
 
@@ -44,11 +44,8 @@ pub fn Options.meaning(self) -> Meaning {
   Meaning { ignored_cells: @ignore_cell, ignored_pieces: @ignore_piece, distinct_pieces: @distinct }
 }
 
-pub fn Options.folding(self) -> Folding? {
-  claim result?.min_moves == @min_note
-  claim if result is some(fresh) { fresh.added.is_empty() and fresh.waiting is none }
-
-  Folding(try @min_note)
+pub fn Options.format(self) -> Format {
+  if @text { :text } else { :json }
 }
 
 // The recordings to read, in order.
