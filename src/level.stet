@@ -1,11 +1,11 @@
 // Turns what the trimmer gives out into the entries of one level's replay.
 import ./board { Changes }
 import ./detour { Detour }
-import ./game { Game, Position, Selection, new_game }
+import ./game { Game, new_game }
 import ./problem { Problem }
 import ./replay { Entry, Note }
-import ./trimmer { Limits, Trimmer, UndoTooDeep }
-import ./viewer { are_among, are_at, is_replay_of, is_unfinished, looks_same, noted_moves, watch }
+import ./trimmer { Limits, Trimmer }
+import ./viewer { are_at, is_replay_of, is_unfinished, looks_same, noted_moves, watch }
 
 pub type Level {
   pub readonly name: Text,
@@ -77,8 +77,6 @@ pub fn Level.play(edit self, line: Int, take input: Text, take cells: Changes) -
   @due_entries(is_level_over: false)
 }
 
-// A game that logs an undo's cells shows what it means by one. If that differs, every position from
-// here on would be wrong.
 pub fn Level.undo(edit self, line: Int, cells: Changes?) {
   proved require @is_caught_up()
   spec next = (old self).game().after_undo()
@@ -94,13 +92,14 @@ pub fn Level.undo(edit self, line: Int, cells: Changes?) {
 
   claim identical(@entries, old @entries) and @is_caught_up()
 
+  // This comes first, since past the undo depth there's no position to compare the cells with.
+  if @trimmer.is_undo_too_deep() { fail Problem.undo_too_deep }
   if cells is none and @trimmer.is_undo_unclear() and not @trimmer.limits.trusts_undos {
     fail Problem.unclear_undo
   }
 
-  is_as_logged = cells.map(logged => @trimmer.is_undo(logged)) else true
-  @trimmer.undo(line) catch UndoTooDeep(_) { fail Problem.undo_too_deep }
-  if not is_as_logged { fail Problem.wrong_undo }
+  @check_undo(cells)
+  @trimmer.undo(line)
 }
 
 pub fn Level.restart(edit self, line: Int, cells: Changes?) -> List<Entry> {
@@ -129,18 +128,26 @@ pub fn Level.restart(edit self, line: Int, cells: Changes?) -> List<Entry> {
   entries
 }
 
+// A game that logs an undo's cells shows what it means by one. If that differs, every position from
+// here on would be wrong.
+fn Level.check_undo(self, cells: Changes?) {
+  proved require not @trimmer.is_undo_too_deep()
+  claim if @agrees(cells, @game().after_undo()) { succeeds } else { fails :wrong_undo }
+
+  if cells is some(logged) and not @trimmer.leads_to_previous(logged) { fail Problem.wrong_undo }
+}
+
 pub fn Level.check_restart(self, cells: Changes?) {
   claim if @agrees(cells, @game().after_restart()) { succeeds } else { fails :wrong_restart }
 
-  if cells is some(logged) and not @trimmer.is_restart(logged) { fail Problem.wrong_restart }
+  if cells is some(logged) and not @trimmer.leads_to_start(logged) { fail Problem.wrong_restart }
 }
 
 // A change that no move made would be missing from the replay.
 pub fn Level.check_end(self, cells: Changes?) {
   claim if @agrees(cells, @game()) { succeeds } else { fails :wrong_end }
 
-  logged = cells else return
-  if not @trimmer.history.end.real_changes(logged).is_empty() { fail Problem.wrong_end }
+  if cells is some(logged) and not @trimmer.leads_to_current(logged) { fail Problem.wrong_end }
 }
 
 pub fn Level.is_solved(self, goal: Text) -> Bool {

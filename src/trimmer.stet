@@ -17,8 +17,6 @@ pub data Limits {
   trusts_undos: Bool = false,  // Whether an unclear undo is followed.
 }
 
-pub data UndoTooDeep {}
-
 pub type Trimmer {
   pub readonly limits: Limits,
   pub readonly start: Board,
@@ -113,22 +111,24 @@ pub fn Trimmer.play(edit self, line: Int, take input: Text, take changes: Change
 
 // Takes back the latest move that still stands. At the start of a level, it does nothing.
 pub fn Trimmer.undo(edit self, line: Int) {
-  claim fails == (old @history.moves.size == 0 and old @has_left_history)
+  proved require not @is_undo_too_deep()
   claim is_same(@played(), (old self).after_undo())
   claim is_same(@replayed(), (old self).replayed())
   claim @accounted() == (old self).accounted()
-  claim identical(@game, if succeeds { (old @game).after_undo() } else { old @game })
+  claim identical(@game, (old @game).after_undo())
   claim @history.moves.size == max(old @history.moves.size - 1, 0)
   claim @given() == (old self).given() and @has_left_window == old @has_left_window
 
-  if @history.moves.size > 0 {
-    @history.take_back()
-  } else if @has_left_history {
-    fail UndoTooDeep {}
-  }
-
+  if @history.moves.size > 0 { @history.take_back() }
   @game = proof_only(@game.after_undo())
   @history.note(Detour.of_undo(line))
+}
+
+// Whether the move that an undo would take back has left the history.
+pub fn Trimmer.is_undo_too_deep(self) -> Bool {
+  claim result == (@history.moves.size == 0 and @game.attempt_size > 0)
+
+  @history.moves.is_empty() and @has_left_history
 }
 
 // Whether games differ in what an undo would do now. One that's too deep to follow doesn't count.
@@ -143,8 +143,8 @@ pub fn Trimmer.is_undo_unclear(self) -> Bool {
   }
 }
 
-// Whether `logged` is what an undo would do to the board now.
-pub fn Trimmer.is_undo(self, logged: Changes) -> Bool {
+// Whether these changes would take the board to the position that an undo gives.
+pub fn Trimmer.leads_to_previous(self, logged: Changes) -> Bool {
   claim result == leads_to(@played(), logged, @after_undo())
 
   changes = @history.end.real_changes(logged)
@@ -155,13 +155,20 @@ pub fn Trimmer.is_undo(self, logged: Changes) -> Bool {
   }
 }
 
-// Whether `logged` is what a restart would do to the board now.
-pub fn Trimmer.is_restart(self, logged: Changes) -> Bool {
+// Whether these changes would take the board to the level's first position.
+pub fn Trimmer.leads_to_start(self, logged: Changes) -> Bool {
   claim result == leads_to(@played(), logged, @start)
 
   var position = copy @history.end
   position.apply(logged)
   position.matches(@start)
+}
+
+// Whether these changes would leave the board as it is.
+pub fn Trimmer.leads_to_current(self, logged: Changes) -> Bool {
+  claim result == leads_to(@played(), logged, @played())
+
+  @history.end.real_changes(logged).is_empty()
 }
 
 // Drops every move that's held. Returns true if others have already been given out, in which case
