@@ -37,7 +37,7 @@ pub spec fn Filter.can_follow(self, event: Event) -> Bool {
 pub spec fn Filter.is_retry(self, event: Event) -> Bool {
   event is :restart(_)
     and @level is some(level)
-    and (@has_ended or (@goal is some(goal) and level.game().now.at(goal) == "true"))
+    and (@has_ended or (@goal is some(goal) and level.game().is_solved(goal)))
 }
 
 pub spec fn after_event(game: Game, line: Int, event: Event) -> Game {
@@ -120,7 +120,7 @@ pub fn Filter.follow(edit self, line: Int, take event: Event) -> List<Entry> {
       and old event is :restart(_)
       and old @level is some(was)
       and not old @has_ended {
-    if @goal is some(goal) and was.game().now.at(goal) == "true" {
+    if @goal is some(goal) and was.game().is_solved(goal) {
       result.size > 0 and is_solution(was.entries + result[..result.size - 1], goal)
     }
   }

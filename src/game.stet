@@ -56,6 +56,9 @@ pub spec fn Game.after_restart(self) -> Game {
   Game { ..self, now: @start, attempt_size: 0, greatest_size: 0, has_restarted: true }
 }
 
+// Whether the goal's cell holds just `true`.
+pub spec fn Game.is_solved(self, goal: Str) -> Bool { @now.at(goal) == "true" }
+
 // Whether an undo would mean something else in a game whose undo skips bumps, or takes back a
 // restart.
 pub spec fn Game.is_undo_unclear(self) -> Bool {

@@ -151,9 +151,9 @@ pub fn Level.check_end(self, cells: Changes?) {
 }
 
 pub fn Level.is_solved(self, goal: Text) -> Bool {
-  claim result == (@game().now.at(goal) == "true")
+  claim result == @game().is_solved(goal)
 
-  @trimmer.history.end.is_true(goal)
+  @trimmer.is_true(goal)
 }
 
 // Returns the rest of the replay. The level keeps its first and final positions, for a retry.

@@ -25,7 +25,7 @@ pub type Play {
   claim @entries.last() is :end(played, kept) and played == @played and kept == @kept
   claim watch(@entries).start.is_on(@start)
   claim @has_restart == any entry in @entries { entry is :restart(_) }
-  claim @is_solved == (watch(@entries).now.at(@goal) == "true")
+  claim @is_solved == watch(@entries).is_solved(@goal)
 
 // Takes the whole replay of one level.
 pub fn Play.new(take origin: Origin, take entries: List<Entry>, goal: Text) -> Play {
@@ -67,7 +67,7 @@ fn final_position(entries: [Entry], start: Board) -> Board {
 // What a play says of its replay is true of the game that the tester played.
 pub proof fn is_true_to_game(play: Play, game: Game) {
   require is_replay_of(play.entries, game)
-  claim game.start.is_on(play.start) and play.is_solved == (game.now.at(play.goal) == "true")
+  claim game.start.is_on(play.start) and play.is_solved == game.is_solved(play.goal)
   claim play.played == game.move_count and play.played - play.kept == noted_moves(play.entries)
 }
 

@@ -171,6 +171,9 @@ pub fn Trimmer.leads_to_current(self, logged: Changes) -> Bool {
   @history.end.real_changes(logged).is_empty()
 }
 
+// Whether the cell holds just `true` in the player's position.
+pub fn Trimmer.is_true(self, cell: Str) -> Bool { @history.end.is_true(cell) }
+
 // Drops every move that's held. Returns true if others have already been given out, in which case
 // the replay has to restart too.
 pub fn Trimmer.restart(edit self, line: Int) -> Bool {

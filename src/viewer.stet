@@ -17,9 +17,9 @@ pub spec fn is_replay_of(entries: [Entry], game: Game) -> Bool {
     and kept + noted_moves(entries) == played
 }
 
-// Whether the entries are a finished replay that leaves the goal's cell true.
+// Whether the entries are a finished replay that ends solved.
 pub spec fn is_solution(entries: [Entry], goal: Text) -> Bool {
-  entries.last() is :end(_, _) and watch(entries).now.at(goal) == "true"
+  entries.last() is :end(_, _) and watch(entries).is_solved(goal)
 }
 
 // The game that these entries play out.
