@@ -42,7 +42,7 @@ pub spec fn Filter.is_retry(self, event: Event) -> Bool {
 
 pub spec fn after_event(game: Game, line: Int, event: Event) -> Game {
   match event {
-    :start(_, cells) => new_game(cells, is_retry: false)
+    :start(_, cells) => new_game(cells)
     :move(input, cells) => game.after_move(line, input, cells)
     :undo(_) => game.after_undo()
     :restart(_) => game.after_restart()
@@ -59,13 +59,13 @@ pub spec fn Filter.is_ended_by(self, entries: [Entry]) -> Bool {
   }
 }
 
-// Whether the last entry begins a new level, and those before it end the old one.
+// Whether the last entry begins a new level with this game, and those before it end the old one.
 pub spec fn is_start(
   was: Filter,
   now: Filter,
   name: Text,
   cells: Changes,
-  is_retry: Bool,
+  game: Game,
   entries: [Entry],
 ) -> Bool {
   entries.last() is some(start)
@@ -74,7 +74,7 @@ pub spec fn is_start(
     and was.is_ended_by(entries[..entries.size - 1])
     and identical(start, :start(name, cells))
     and identical(level.entries, [start])
-    and identical(level.game(), new_game(cells, is_retry))
+    and identical(level.game(), game)
 }
 
 pub fn Filter.new(limits: Limits, goal: Text? = none) -> Filter { Filter { limits, goal } }
@@ -104,7 +104,7 @@ pub fn Filter.follow(edit self, line: Int, take event: Event) -> List<Entry> {
   }
 
   claim if old event is :start(name, cells) {
-    succeeds and is_start(old self, self, name, cells, is_retry: false, entries: result)
+    succeeds and is_start(old self, self, name, cells, new_game(cells), result)
   }
 
   // A retry is a start of the same level, from the same position.
@@ -112,7 +112,7 @@ pub fn Filter.follow(edit self, line: Int, take event: Event) -> List<Entry> {
     old @level is some(was)
       and result.last() is :start(_, cells)
       and looks_same(:changed(:blank, cells), was.game().start)
-      and is_start(old self, self, was.name, cells, is_retry: true, entries: result)
+      and is_start(old self, self, was.name, cells, new_game(cells).after_restart(), result)
   }
 
   // Restarting from a solved position never loses the solution.
@@ -129,7 +129,7 @@ pub fn Filter.follow(edit self, line: Int, take event: Event) -> List<Entry> {
   if @has_ended and event is not (:start(_, _) | :restart(_)) { fail Problem.no_level }
 
   match take event {
-    :start(name, cells) => @start_level(name, cells, is_retry: false)
+    :start(name, cells) => @start_level(name, cells)
     :move(input, cells) => @current().play(line, input, cells)
     :undo(cells) => {
       @current().undo(line, cells)
@@ -149,20 +149,19 @@ fn Filter.is_solved(self) -> Bool { @goal is some(goal) and @current().is_solved
 fn Filter.retry(edit self, cells: Changes?) -> List<Entry> {
   level = @current()
   level.check_restart(cells)
-  @start_level(level.name, level.trimmer.start.cells, is_retry: true)
+  entries = @start_level(level.name, level.trimmer.start.cells)
+
+  // To the game this is still a restart, so an undo that reaches back to it is unclear.
+  @current().mark_restarted()
+  entries
 }
 
-fn Filter.start_level(
-  edit self,
-  take name: Text,
-  take cells: Changes,
-  is_retry: Bool,
-) -> List<Entry> {
-  claim is_start(old self, self, old name, old cells, is_retry, result)
+fn Filter.start_level(edit self, take name: Text, take cells: Changes) -> List<Entry> {
+  claim is_start(old self, self, old name, old cells, new_game(old cells), result)
 
   var entries = @end_level()
   @level = none  // So that two levels' boards are never in memory together.
-  (level, start) = Level.start(name, cells, @limits, is_retry)
+  (level, start) = Level.start(name, cells, @limits)
   @level = level
   @has_ended = false
   entries.push(start)

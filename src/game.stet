@@ -28,9 +28,9 @@ pub spec data Game {
   has_restarted: Bool = false,
 } where 0 <= attempt_size <= moves.size
 
-pub spec fn new_game(cells: Changes, is_retry: Bool) -> Game {
+pub spec fn new_game(cells: Changes) -> Game {
   start = Position.changed(:blank, cells)
-  Game { start, now: start, has_restarted: is_retry }
+  Game { start, now: start }
 }
 
 pub spec fn Game.after_move(self, line: Int, input: Text, changes: Changes) -> Game {

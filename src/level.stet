@@ -52,19 +52,23 @@ pub spec fn Level.agrees(self, cells: Changes?, next: Game) -> Bool {
 }
 
 // Returns the level and its first entry.
-pub fn Level.start(
-  take name: Text,
-  take cells: Changes,
-  limits: Limits,
-  is_retry: Bool,
-) -> (Level, Entry) {
+pub fn Level.start(take name: Text, take cells: Changes, limits: Limits) -> (Level, Entry) {
   claim identical(result.1, :start(old name, old cells)) and identical(result.0.entries, [result.1])
-  claim identical(result.0.game(), new_game(old cells, is_retry))
+  claim identical(result.0.game(), new_game(old cells))
   claim result.0.is_caught_up() and result.0.trimmer.limits == limits
 
-  trimmer = Trimmer(cells, limits, is_retry)
+  trimmer = Trimmer(cells, limits)
   start = Entry.start(name, cells)
   (Level { name, trimmer, entries: proof_only([start]) }, start)
+}
+
+// Records that this play began with a restart.
+pub fn Level.mark_restarted(edit self) {
+  proved require @is_caught_up()
+  claim identical(@game(), Game { ..(old self).game(), has_restarted: true })
+  claim identical(@entries, old @entries) and @is_caught_up()
+
+  @trimmer.mark_restarted()
 }
 
 pub fn Level.play(edit self, line: Int, take input: Text, take cells: Changes) -> List<Entry> {

@@ -22,7 +22,7 @@ pub type Trimmer {
   pub readonly start: Board,
   pub readonly history: Trail,
   pub readonly window: Window,
-  has_restarted: Bool = false,
+  has_restarted: Bool = false,  // If so, an undo with no move to take back is unclear.
 
   // Whether any move has left each stage since the start or the latest restart.
   pub readonly has_left_history: Bool = false,
@@ -80,8 +80,8 @@ pub spec fn Trimmer.holds_no_move(self) -> Bool {
   @history.moves.size == 0 and @window.trail.moves.size == 0
 }
 
-pub fn Trimmer.new(cells: Changes, limits: Limits, is_retry: Bool = false) -> Trimmer {
-  claim identical(result.game, new_game(cells, is_retry)) and result.limits == limits
+pub fn Trimmer.new(cells: Changes, limits: Limits) -> Trimmer {
+  claim identical(result.game, new_game(cells)) and result.limits == limits
   claim is_same(result.played(), result.start) and is_same(result.replayed(), result.start)
   claim result.accounted() == 0 and result.given().size == 0 and not result.has_left_window
 
@@ -91,9 +91,14 @@ pub fn Trimmer.new(cells: Changes, limits: Limits, is_retry: Bool = false) -> Tr
     history: Trail(start),
     window: Window(start),
     start,
-    has_restarted: is_retry,
-    game: proof_only(new_game(cells, is_retry)),
+    game: proof_only(new_game(cells)),
   }
+}
+
+// Records a restart that cuts nothing, and is in no note.
+pub fn Trimmer.mark_restarted(edit self) {
+  @has_restarted = true
+  @game = proof_only(Game { ..@game, has_restarted: true })
 }
 
 pub fn Trimmer.play(edit self, line: Int, take input: Text, take changes: Changes) {

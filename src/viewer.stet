@@ -27,7 +27,7 @@ pub spec fn watch(entries: [Entry]) -> Game {
   last = entries.last() else return Game {}
   earlier = watch(entries[..entries.size - 1])
   match last {
-    :start(_, cells) => new_game(cells, is_retry: false)
+    :start(_, cells) => new_game(cells)
     :move(line, input, cells) => earlier.after_move(line, input, cells)
     :restart(_) => earlier.after_restart()
     :note(_) | :end(_, _) | :error(_, _) => earlier
