@@ -15,11 +15,13 @@ pub type Folding {
 
   // A small note only comes out as its level ends, so it never interrupts the kept moves.
   claim every i, entry in @returned {
-    if entry is :note(note) and note.moves < @min_moves { @returned.get(i + 1) is :end(_, _) }
+    if entry is :note(note) and note.counts.moves < @min_moves {
+      @returned.get(i + 1) is :end(_, _)
+    }
   }
 
   // No cut move is lost, counted twice or carried into the next level.
-  claim noted_moves(@returned) + (@waiting?.moves else 0) == noted_moves(@added)
+  claim noted_moves(@returned) + (@waiting?.counts.moves else 0) == noted_moves(@added)
   claim if @added.last() is :end(_, _) { @waiting is none }
   claim every method { @min_moves == old @min_moves }
 
@@ -42,7 +44,7 @@ pub fn Folding.add(edit self, take entry: Entry) -> List<Entry> {
   claim identical(@added, old @added + [old entry])
   claim identical(@returned, old @returned + result)
   claim match old entry {
-    :note(note) => if note.moves < @min_moves {
+    :note(note) => if note.counts.moves < @min_moves {
       result.is_empty() and @waiting == folded(old @waiting, note)
     } else {
       result == [Entry.note(folded(old @waiting, note))] and @waiting is none
@@ -58,7 +60,7 @@ pub fn Folding.add(edit self, take entry: Entry) -> List<Entry> {
   match entry {
     :note(note) => {
       total = folded(@waiting.take(), note)
-      if note.moves < @min_moves { @waiting = total } else { due.push(:note(total)) }
+      if note.counts.moves < @min_moves { @waiting = total } else { due.push(:note(total)) }
     }
     :end(_, kept) => {
       // No larger note is coming, but these moves still have to be counted in their own level.
@@ -75,13 +77,5 @@ pub fn Folding.add(edit self, take entry: Entry) -> List<Entry> {
 // The note, with any earlier one folded into it.
 fn folded(earlier: Note?, note: Note) -> Note {
   small = earlier else return note
-  Note {
-    ..note,
-    lines: [small.lines[0], note.lines[1]],
-    moves: small.moves + note.moves,
-    bumps: small.bumps + note.bumps,
-    round_trips: small.round_trips + note.round_trips,
-    undos: small.undos + note.undos,
-    restarts: small.restarts + note.restarts,
-  }
+  Note { ..note, lines: small.lines.span(note.lines), counts: small.counts.plus(note.counts) }
 }

@@ -212,20 +212,11 @@ fn add(take entry: Entry, edit entries: List<Entry>, edit all: ProofOnly<List<En
 
 fn note_of(detour: Detour, after: Int) -> Entry? {
   claim if result is some(entry) {
-    entry is :note(note) and note.moves == detour.moves and note.bumps == detour.bumps
+    entry is :note(note) and note.counts == detour.counts
   } else {
-    detour.moves == 0
+    detour.counts.moves == 0
   }
 
   lines = try detour.lines
-  :note(Note {
-    after,
-    lines: [lines.first, lines.last],
-    moves: detour.moves,
-    bumps: detour.bumps,
-    round_trips: detour.round_trips,
-    undos: detour.undos,
-    restarts: detour.restarts,
-    around: detour.busiest_cells(),
-  })
+  :note(Note { after, lines, counts: detour.counts, around: detour.busiest_cells() })
 }

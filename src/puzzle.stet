@@ -47,7 +47,7 @@ spec fn is_best(plays: [Play], best: Int) -> Bool {
 
 spec fn credit(entries: [Entry], cell: Str) -> Int {
   entries.sum(entry => if entry is :note(note) and note.around.first() == cell {
-    note.moves - note.bumps
+    note.counts.moves - note.counts.bumps
   } else {
     0
   })
@@ -104,7 +104,7 @@ fn add_credits(edit credits: Map<Text, Int>, entries: [Entry]) {
     }
 
     if entry is :note(note) and note.around.first() is some(cell) {
-      credits.get_or_insert(cell, 0) += note.moves - note.bumps
+      credits.get_or_insert(cell, 0) += note.counts.moves - note.counts.bumps
     }
   }
 }

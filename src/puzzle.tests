@@ -1,25 +1,17 @@
+import ./counts { Counts, Lines }
 import ./replay { Note }
 
 const win = Entry.move(2, "1", Map.of_pairs([("won", "true")]))
 
 fn note(moves: Int, around: List<Text> = []) -> Entry {
-  :note(Note {
-    after: 0,
-    lines: [2, 2],
-    moves,
-    bumps: 0,
-    round_trips: 0,
-    undos: 0,
-    restarts: 0,
-    around,
-  })
+  :note(Note { after: 0, lines: Lines { first: 2, last: 2 }, counts: Counts { moves }, around })
 }
 
 // The plays start on lines 0, 1 and so on.
 fn puzzle_of(replays: [List<Entry>]) -> Puzzle {
   plays = List.filled_by(replays.size, line => {
     kept = replays[line].count(entry => entry is :move(_, _, _))
-    cut = replays[line].sum(entry => if entry is :note(noted) { noted.moves } else { 0 })
+    cut = replays[line].sum(entry => if entry is :note(noted) { noted.counts.moves } else { 0 })
     entries = [Entry.start("1", Map())] + replays[line] + [Entry.end(kept + cut, kept)]
     Play(Origin { file: "a", line }, entries, goal: "won")
   })

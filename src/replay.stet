@@ -3,6 +3,7 @@ import json
 import printf
 import system
 import ./board { Changes }
+import ./counts { Counts, Lines }
 
 pub type Entry =
   | start(level: Text, cells: Changes)
@@ -12,17 +13,11 @@ pub type Entry =
   | end(played: Int, kept: Int)
   | error(file: Text?, line: Int)  // The recording was refused at this line.
 
-pub type MoveCount = Int where it >= 0
-
 // A detour, as the user sees it.
 pub data Note {
-  after: Int,       // How many of the replay's moves come before it.
-  lines: [Int; 2],  // Its first and last lines in the recording.
-  moves: MoveCount,
-  bumps: Int,  // How many of those changed no cell. It isn't printed.
-  round_trips: Int,
-  undos: Int,
-  restarts: Int,
+  after: Int,  // How many of the replay's moves come before it.
+  lines: Lines,
+  counts: Counts,
   around: List<Text>,
 }
 
@@ -35,11 +30,11 @@ pub fn Entry.json(self) -> Text {
     }
     :note(note) => typed("note")
       .int("after", note.after)
-      .ints("lines", note.lines)
-      .int("moves", note.moves)
-      .int("round_trips", note.round_trips)
-      .int("undos", note.undos)
-      .int("restarts", note.restarts)
+      .ints("lines", [note.lines.first, note.lines.last])
+      .int("moves", note.counts.moves)
+      .int("round_trips", note.counts.round_trips)
+      .int("undos", note.counts.undos)
+      .int("restarts", note.counts.restarts)
       .texts("around", note.around)
     :restart(line) => typed("restart").int("line", line)
     :end(played, kept) => typed("end").int("played", played).int("kept", kept)
@@ -88,13 +83,15 @@ pub fn Entry.text(self) -> Text {
 pub fn label(given: Str) -> Text { json.unquote(given) else given }
 
 fn Note.text(self) -> Text {
-  [first, last] = @lines
+  Lines { first, last } = @lines
   var text = if first == last { "line {first}" } else { "lines {first}-{last}" }
-  text.add(": cut {@moves.with_noun("move")}")
+  text.add(": cut {@counts.moves.with_noun("move")}")
 
-  causes = [(@round_trips, "round trip"), (@undos, "undo"), (@restarts, "restart")].filter_map(
-    ((count, noun)) => if count > 0 { count.with_noun(noun) } else { none }
-  )
+  causes = [
+    (@counts.round_trips, "round trip"),
+    (@counts.undos, "undo"),
+    (@counts.restarts, "restart"),
+  ].filter_map(((count, noun)) => if count > 0 { count.with_noun(noun) } else { none })
   if not causes.is_empty() { text.add(" ({causes.join(", ")})") }
   if not @around.is_empty() { text.add(" around {@around.join(" ")}") }
   text

@@ -32,7 +32,7 @@ pub spec fn Move.stands_for(self, made: Made) -> Bool {
 }
 
 // The move itself, and those that were cut just before it.
-pub spec fn Move.accounted(self) -> Int { 1 + @detour.moves }
+pub spec fn Move.accounted(self) -> Int { 1 + @detour.counts.moves }
 
 pub type Trail {
   pub readonly start: ProofOnly<Board>,
@@ -48,7 +48,7 @@ pub type Trail {
 // How many moves are on the trail or in one of its detours.
 pub spec fn Trail.accounted(self) -> Int {
   opaque
-  @moves.items().sum(move => move.accounted()) + @detour.moves
+  @moves.items().sum(move => move.accounted()) + @detour.counts.moves
 }
 
 pub fn Trail.new(start: Board) -> Trail {
@@ -109,7 +109,7 @@ pub fn Trail.take_back(edit self) {
   // It's counted as a bump just when it left every cell as it was.
   spec dropped = old @moves[@moves.size - 1]
   spec bump = if is_same(dropped.from, dropped.to) { 1 } else { 0 }
-  claim @detour.bumps == old @detour.bumps + dropped.detour.bumps + bump
+  claim @detour.counts.bumps == old @detour.counts.bumps + dropped.detour.counts.bumps + bump
 
   move = @moves.pop_back() else panic("the trail isn't empty")
   @end.apply(move.reverse_changes)
@@ -119,14 +119,14 @@ pub fn Trail.take_back(edit self) {
 
 pub fn Trail.note(edit self, take detour: Detour) {
   claim identical(self, Trail { ..old self, detour: @detour })
-  claim @accounted() == (old self).accounted() + old detour.moves
+  claim @accounted() == (old self).accounted() + old detour.counts.moves
 
   @detour.merge(detour)
 }
 
 // Gives up all the moves that are left, and returns them as part of the trail's last detour.
 pub fn Trail.abandon(take self) -> Detour {
-  claim result.moves == (old self).accounted()
+  claim result.counts.moves == (old self).accounted()
 
   while @moves.size > 0 { @take_back() }
   @detour

@@ -204,7 +204,7 @@ pub fn Trimmer.restart(edit self, line: Int) -> Bool {
   var detour = replace(edit self, fresh).abandon()
 
   // Only the part of the attempt that reached the window was searched, so that count would mislead.
-  detour.round_trips = 0
+  detour.forget_round_trips()
   detour.merge(Detour.of_restart(line))
   @history.note(detour)
   must_replay_restart
@@ -264,7 +264,7 @@ pub fn Trimmer.next_move(edit self, is_level_over: Bool) -> Move? {
 // Returns what was cut after the replay's last move.
 pub fn Trimmer.last_detour(self) -> Detour {
   proved require @holds_no_move()
-  claim result.moves == @accounted()
+  claim result.counts.moves == @accounted()
 
   var detour = copy @window.trail.detour
   detour.merge(@history.detour)
@@ -273,7 +273,7 @@ pub fn Trimmer.last_detour(self) -> Detour {
 
 // Returns all that came after the last move that was given out, as one detour.
 fn Trimmer.abandon(take self) -> Detour {
-  claim result.moves == (old self).accounted()
+  claim result.counts.moves == (old self).accounted()
 
   Trimmer { history, window, .. } = take self
   var detour = window.abandon()

@@ -35,7 +35,7 @@ pub spec fn watch(entries: [Entry]) -> Game {
 }
 
 pub spec fn noted_moves(entries: [Entry]) -> Int {
-  entries.sum(entry => if entry is :note(note) { note.moves } else { 0 })
+  entries.sum(entry => if entry is :note(note) { note.counts.moves } else { 0 })
 }
 
 // Whether the entries begin one level, and don't end it.

@@ -107,7 +107,7 @@ pub fn Window.release(edit self) -> Move {
 }
 
 pub fn Window.abandon(take self) -> Detour {
-  claim result.moves == (old @trail).accounted()
+  claim result.counts.moves == (old @trail).accounted()
 
   @trail.abandon()
 }
