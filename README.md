@@ -1,6 +1,8 @@
 # trim-wandering
 
-Cuts undone moves and round trips out of puzzle playtest recordings. What's left is a shorter replay, with a note wherever the player wandered. The game logs the cells that each move changed, so the filter needs none of its rules.
+This command turns recordings of people playing your puzzle game into replays that you can show as hints. It cuts the moves that a player undid, and each *round trip*, which is a stretch of moves that returns to an earlier position. What's left is a shorter replay, with a note wherever the player wandered. Your game logs the cells that each move changed, so the command needs none of its rules.
+
+To build it and trim one recording, run these from the project's top folder:
 
     stet build -o tmp/trim-wandering
     tmp/trim-wandering --ignore-cell steps --text examples/cellar.jsonl
@@ -19,24 +21,36 @@ Kept 5 of 12 moves.
 
 The `up` and `down` stay because they flipped a switch. Without `--text`, the replay is JSON for the game to load. Without a file, it reads standard input.
 
-| Option | |
+The sections below describe [what your game has to log](#the-recording), how to [pick hints](#picking-hints) from a whole round of playtests, and [what's proved and what's only tested](#whats-proved-and-whats-only-tested).
+
+## Options
+*Decoration* is whatever you tell the command to leave out of a position. All the rest is *meaningful*.
+
+| Option | What it does |
 |-|-|
 | `--best CELL` | Read any number of files, and print each puzzle's summary and best hint. See below. |
 | `-w`, `--window N` | Cut round trips of up to N moves. The default is 10,000. |
 | `--undo-depth N` | Let the latest N moves be undone. The default is the window's size. |
 | `--trust-undos` | Follow an unclear undo, and don't refuse it. See below. |
 | `--ignore-cell PATTERN` | Cells with such a name are decoration, such as `steps` or `'fx:*'`. |
-| `--ignore-piece PATTERN` | Such pieces are decoration, such as `footprint` or `'facing-*'`. |
+| `--ignore-piece PATTERN` | Such pieces are decoration, such as `footprint` or `'spark-*'`. |
 | `--distinct PATTERN` | Such pieces aren't interchangeable, as when `key#1` only opens `door#1`. |
 | `--min-note N` | Fold notes of fewer than N moves into the next of N or more. See below. |
 | `--text` | Print for a person to read. |
 
 The options with patterns can be repeated. A pattern matches a whole name, and `*` and `?` are wildcards, which `\` escapes. `--ignore-piece` sees a piece without its number. `--distinct` tries it both ways, so `key`, `'key#*'` and `'key#1'` all protect `key#1`.
 
-It exits with 0 when it's done, 1 at a line that it can't follow, and 2 for a bad option or a failed read or write. If its output is a pipe that's closed early, it exits with 141.
+The command exits with 0 when it's done, 1 at a line that it can't follow, and 2 for a bad option or a failed read or write. If its output is a pipe that's closed early, it exits with 141.
+
+## Mistakes to avoid
+The command gives no warning of these.
+
+- **Don't ignore something that a move depends on.** If turning is a move in your game, `--ignore-piece 'facing-*'` spoils the hint. Each turn then changes nothing meaningful and is cut, so the moves that stay go the wrong way.
+- **Read a replay again with the same `--distinct`.** A replay doesn't record that option. Without it the pieces are interchangeable again, so a move that only trades `key#1` for `key#2` is cut.
+- **Keep earlier output out of the files of `--best`.** Each replay or hint in it is counted as one more play, and can take the place of the play that it came from. So save the output where a pattern such as `*.jsonl` won't pick it up.
 
 ## The recording
-One JSON object on each line. Other fields, such as a time, are skipped.
+A recording has one JSON object on each line. Other fields, such as a time, are skipped.
 
 ```json
 {"type":"start","level":"cellar","cells":{"0,0":"player","1,0":"crate#1","2,0":"goal","gate":false}}
@@ -47,7 +61,7 @@ One JSON object on each line. Other fields, such as a time, are skipped.
 ```
 
 - `start` begins a level, and lists the cells that aren't empty. A `move` lists the new contents of those that it changed. `level` and `move` can be any JSON but null, and are passed on.
-- A cell has any name. **Log all that matters as a cell:** switches, carried items, timers, and whether the level is won. A move that changes no meaningful cell is cut.
+- A cell has any name. **Log all that matters as a cell:** switches, carried items, timers, and whether the level is won. A move that changes no meaningful cell, such as a bump into a wall, is cut.
 - A cell holds `null`, a piece, or a list of pieces whose order counts. A piece is a string, a number, `true` or `false`.
 - `crate#1` and `crate#2` are both just `crate`. Only digits after the `#` are dropped, so `lever#2:up` is compared whole. If the digits are state, as in `paint#000000`, use `--distinct paint`. A game whose inputs name pieces, as in `push crate#1`, needs `--distinct` for them, or a kept input could name the wrong one after a swap is cut.
 - `undo` and `restart` may have `cells` too. They're checked against the board, which catches a game that means something else by them.
@@ -57,7 +71,7 @@ One JSON object on each line. Other fields, such as a time, are skipped.
 - Only a `start` or a `restart` may follow an `end`. Such a restart is a *retry*, and with `--best`, so is one that's made from a solved position. A retry begins the level again, with the same `level` and starting position, as a `start` on its line would. It's in no note, and never comes too late. Its `cells` are still checked, and an undo that reaches back to it is still unclear.
 
 ## The replay
-It has the same format, without decoration or the numbers of interchangeable pieces. Each move has its `line` in the recording. A level finishes with an `end` line, so a replay without one is incomplete. All that was cut between two kept moves makes one note:
+A replay has the same format as a recording, without decoration or the numbers of interchangeable pieces. Each move has its `line` in the recording. A level finishes with an `end` line, so a replay without one is incomplete. All that was cut between two kept moves makes one note:
 
 ```json
 {"type":"note","after":4,"lines":[13,14],"moves":1,"round_trips":0,"undos":1,"restarts":0,"around":["2,1","2,2"]}
@@ -74,9 +88,16 @@ With `--min-note N`, where N is a whole number of at least 1, a note is *small* 
 - That note's `lines` begin at the first line of the earliest note that's folded into it, so they may span kept moves.
 - That note keeps its place, its `after` and its `around`.
 
-Small notes stay small even if together they reach N. Those that no larger note follows make one closing note, just before the level's `end` line, so every move is still counted. It may have fewer than N moves. Its `after` is all the kept moves, and its `around` is that of the last note in it. With `--min-note 3`, the first example ends like this:
+Small notes stay small even if together they reach N. Those that no larger note follows make one closing note, just before the level's `end` line, so every move is still counted. It may have fewer than N moves. Its `after` is all the kept moves, and its `around` is that of the last note in it.
+
+    tmp/trim-wandering --ignore-cell steps --min-note 3 --text examples/cellar.jsonl
 
 ```text
+Level cellar
+    ~ lines 2-8: cut 6 moves (1 round trip, 1 restart) around 1,1 0,1 0,2
+  right
+  up
+  down
   right
   right
     ~ lines 13-14: cut 1 move (1 undo) around 2,1 2,2
@@ -86,7 +107,19 @@ Kept 5 of 12 moves.
 Only notes change. With `--best`, a hint's notes are folded as it's printed, so the choice of hint and the summary, `stuck` included, stay the same.
 
 ## Picking hints
-    tmp/trim-wandering --best won playtests/*.jsonl
+With `--best CELL`, the command reads a round of playtests, and prints a summary and a hint for each puzzle. CELL is the cell that becomes `true` when a level is won.
+
+    tmp/trim-wandering --best won --text examples/playtests/*.jsonl
+
+```text
+Puzzle hall, version 1 (examples/playtests/b.jsonl, line 1)
+Solved 2 of 3 plays. Cut 8 of 14 moves, around at (5), lever (2).
+Level hall
+    ~ lines 2-5: cut 4 moves (2 round trips) around at
+  right
+  right
+Kept 2 of 6 moves.
+```
 
 Each file is trimmed on its own, in the order given and with all the other options. Standard input is called `-`.
 
@@ -96,17 +129,10 @@ Each file is trimmed on its own, in the order given and with all the other optio
 - Puzzles go in order of first appearance. Those that share a `level` are its *versions*, numbered from 1.
 - A puzzle's *hint* is the replay of its best solved play. One with no restart left in it beats any with one. Then the fewest kept moves wins, then the fewest played, then the first read.
 
-Each puzzle gets a summary. Its hint follows, if it has one, just as trimming that file alone would print it if each retry came after an `end`.
+Each puzzle gets a summary. Its hint follows, if it has one, just as trimming that file alone would print it if each retry came after an `end`. Without `--text`, the summary above is this line:
 
 ```json
-{"type":"puzzle","level":"hall","version":1,"file":"b.jsonl","line":1,"plays":3,"solved":2,"played":14,"cut":8,"stuck":[{"cell":"at","moves":5},{"cell":"lever","moves":2}]}
-```
-
-With `--text`, that's:
-
-```text
-Puzzle hall, version 1 (b.jsonl, line 1)
-Solved 2 of 3 plays. Cut 8 of 14 moves, around at (5), lever (2).
+{"type":"puzzle","level":"hall","version":1,"file":"examples/playtests/b.jsonl","line":1,"plays":3,"solved":2,"played":14,"cut":8,"stuck":[{"cell":"at","moves":5},{"cell":"lever","moves":2}]}
 ```
 
 `file` and `line` locate the `start` or the retry that began the hint's play, or the first play if none was solved. `played` and `cut` total the moves of all the plays. For `stuck`, each of their notes credits the first cell of its `around` with those of its moves that changed some meaningful cell. So a bump, or a move that changed only decoration, adds nothing. Up to three cells are listed, most moves first, with ties in order of name. A `puzzle` line in a recording is skipped, so this output can be read again.
@@ -126,7 +152,7 @@ What's written can't be cut any more:
 - A restart that comes after some of its attempt has been written stays in the replay, with a warning, unless it's a retry.
 - An undo that goes deeper than `--undo-depth` stops the run.
 
-## What's proved, and what's tested
+## What's proved, and what's only tested
 An *event* is a line of the recording once it's been read, with just its meaningful cells. An *entry* is a line of the replay before it's printed. Most of the proofs are about how events become entries. They hold for any events and limits, as long as the program doesn't crash or run out of memory. src/game.stet defines what a move, an undo and a restart mean, and src/viewer.stet what a true replay is.
 
 The rules below share one gap. Each stage is proved, but some of what joins the stages is only tested:

@@ -55,7 +55,7 @@ test "wherever a line is refused, the output ends by giving its number" with sce
   line = before.size + 1
   with_tool(() => {
     text = run_command("-w 1 --text", input: input)
-    expect text.exit_code == 1 and text.stdout.lines().last() == "Stopped at line {line}."
+    expect text.exit_code == 1 and text.stdout.lines().last() == stopped_at(line, is_text: true)
 
     run = run_command("-w 1", input: input)
     expect run.exit_code == 1 and run.stdout.lines().last() == stopped_at(line)

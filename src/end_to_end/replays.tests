@@ -24,27 +24,6 @@ test "each level becomes a replay without its wandering" with scenarios {
   })
 }
 
-const cellar: [u8] = embed "../../examples/cellar.jsonl"
-
-test "the README's example keeps the walk to the switch" with scenarios {
-  replay = """
-    Level cellar
-        ~ lines 2-8: cut 6 moves (1 round trip, 1 restart) around 1,1 0,1 0,2
-      right
-      up
-      down
-      right
-        ~ lines 13-14: cut 1 move (1 undo) around 2,1 2,2
-      right
-    Kept 5 of 12 moves.
-
-    """
-  with_tool(() => {
-    expect run_command("--text --ignore-cell steps", input: cellar.utf8_lossy())
-      == CommandResult { stdout: replay }
-  })
-}
-
 test "a replay's start line lists only the cells that aren't empty" with scenarios {
   input = start.replace("0", `0,"a":"dust","b":null,"c":[]`)
   with_tool(() => {

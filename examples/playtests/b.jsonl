@@ -1,0 +1,8 @@
+{"type":"start","level":"hall","cells":{"at":0}}
+{"type":"move","move":"down","cells":{"at":5}}
+{"type":"move","move":"right","cells":{"at":6}}
+{"type":"move","move":"left","cells":{"at":5}}
+{"type":"move","move":"up","cells":{"at":0}}
+{"type":"move","move":"right","cells":{"at":1}}
+{"type":"move","move":"right","cells":{"at":2,"won":true}}
+{"type":"end"}
