@@ -153,75 +153,78 @@ What's written can't be cut any more:
 - An undo that goes deeper than `--undo-depth` stops the run.
 
 ## What's proved, and what's only tested
-An *event* is a line of the recording once it's been read, with just its meaningful cells. An *entry* is a line of the replay before it's printed. Most of the proofs are about how events become entries. They hold for any events and limits, as long as the program doesn't crash or run out of memory. src/game.stet defines what a move, an undo and a restart mean, and src/viewer.stet what a true replay is.
+It's proved that a finished replay is true to the playtest. It ends where the player did, each of its moves is the player's own and starts where it did for them, and every move that was cut is counted in a note. It's also proved that a hint is the best solved play of its puzzle.
 
-The rules below share one gap. Each stage is proved, but some of what joins the stages is only tested:
+The proofs are mostly about what happens between reading and printing. Much of parsing a line, all of printing one, and some of what joins the proved stages are [only tested](#only-tested).
 
-- That your options reach each stage unchanged, and that the file that's opened is the one you named.
-- That held moves and waiting small notes are kept from one line to the next, and counted plays from one file to the next.
-- Printing as JSON or text. The exit code for a failed write is tested only on a refused recording.
+### Proved
+These hold for any recording and any limits, as long as the program doesn't crash or run out of memory. An *event* is a line of the recording once it's been read, with just its meaningful cells. An *entry* is a line of the replay before it's printed.
 
-Of each level's finished replay, as someone would see it who followed its entries, late restarts included:
+**A replay is true to the playtest.** This is what someone would see who followed the entries of a level's finished replay, late restarts included.
 
 - It starts and ends in the positions that the player did.
-- Its moves are the player's own, with their line and input, in order. None is repeated, and none was undone.
-- Each of them starts and ends in the positions that it did for the player.
+- Its moves are the player's own, with their line and input, in order. None is repeated, and none was undone. Each starts and ends in the positions that it did for the player.
 - Its moves, plus those that its notes count, add up to the moves that were played. The `end` line's two numbers are right.
 
-Of the trimming:
+**A round trip is cut only if every meaningful cell is back as it was.**
 
-- The window cuts a stretch only if every cell is back as it was, and never holds an uncut round trip. A hash collision can't change either.
-- A move leaves the window to be written only when the window is full and another move needs room, or when the level is over.
-- After each line, no more moves wait to be trimmed than `--window` and `--undo-depth` allow, and no note's counts hold more than 1,000 cells.
-- A restart is a retry just when it follows an `end` or, with `--best`, is made from a solved position. It finishes any replay in progress, and starts one with the same level and starting position.
-- Any other restart stays in the replay just when a move of its attempt has been written.
-
-Of the command:
-
-- An event is refused in just four cases: it's outside a level and isn't a start or a retry, it's an undo deeper than `--undo-depth`, it's an unclear undo without `--trust-undos`, or it's an undo, a restart or an end whose `cells` lead to the wrong position.
-- A line that can't be parsed or followed gives a nonzero exit code, and no more of the replay is written after it.
-- If the exit code is 1, the last entry is an error with the refused line's number, and with `--best` its file.
-- Trimming uses the `--window`, `--undo-depth` and `--trust-undos` that it's given.
-- A run that succeeds has followed every event that it read and ended each file's last level. Without `--best`, it has sent each entry to be printed, or with `--min-note` to be folded.
-
-Of `--best`:
-
-- Each file is trimmed once, in the order given, and no summary or hint is written until all of them have been.
-- A restart from a solved position finishes a replay that ends solved, so the solution isn't lost.
-- Every entry of their replays goes into one play, in order, and a play is counted as soon as it ends. That a play holds only one level is checked as each is made.
-- Every play, and each of its moves, is counted in exactly one puzzle, which has its level and starting position. No two puzzles share both. They stay in order of first appearance, and a level's versions are numbered in that order.
-- A hint is one play's whole replay, which starts in its puzzle's position and ends solved. No solved play of that puzzle ranks above it, and no earlier one ties with it. A puzzle lacks a hint only if none of its plays was solved.
-- A summary's `plays`, `solved`, `played` and `cut` are the totals of its puzzle's plays, and each cell in `stuck` has just the moves that their notes credit to it.
-- A cut move is counted as a bump just when it changed no cell, and a note credits its moves less its bumps. That each bump's count reaches its note is only tested.
-- The warning about CELL is given once if every file was read and no play was solved, and otherwise never. Its wording is only tested.
-- A run that succeeds has sent each puzzle to be printed, in order, with its whole hint.
-
-Of `--min-note`:
-
-- Each entry of a replay or a hint goes through folding once, in order, and just what comes out is sent to be printed. Without the option, nothing is folded.
-- A note of fewer than N moves only comes out just before an `end` line, so it never interrupts the kept moves.
-- Every entry that isn't a note comes out unchanged, in order and at once.
-- At each `end` line, the notes that came out count as many moves as those that went in.
-- A note that isn't small comes out in its place, and leaves no small ones waiting.
-
-Of reading:
-
-- Each line is passed whole to the parser, with all of the options' patterns. It's skipped only if it's blank, a note or a `puzzle` line.
-- No meaningful cell that a move, an undo, a restart or an end lists is left out of its event. That its contents are read correctly is only tested.
+- The window never cuts any other stretch, and never holds an uncut round trip. A hash collision can't change either.
 - A cell is judged to be decoration just when an `--ignore-cell` pattern matches its name. So is a piece, just when an `--ignore-piece` pattern matches it without its number.
-- Dropping a piece's number removes nothing but a `#` and digits from its end.
-- Unless it's decoration, a piece that a `--distinct` pattern matches keeps its number, and is never judged to be another piece.
+- Dropping a piece's number removes nothing but a `#` and digits from its end. Unless it's decoration, a piece that a `--distinct` pattern matches keeps its number, and is never judged to be another piece.
+- No meaningful cell that a move, an undo, a restart or an end lists is left out of its event.
 
-These are also only tested:
+**Moves wait as long as your limits allow, and no longer.**
 
-- Parsing the options, and splitting the input into lines.
-- The rest of parsing a line: that a good line is accepted, a piece's number is found, decoration is left out, a start keeps its cells, and a cell keeps its meaningful pieces as they were judged. test/large_lines.py tries 160,000 cells, 300,000 pieces and names of 5 MB.
-- That a retry's `start` line has its cells in their first order, and how a file's name is shown.
-- That a refusal's exit code is 1, and not some other failure's.
-- Which note a cut move is counted in, and a note's other fields, folded or not.
-- That `--min-note` leaves the exit code, the warnings, the summaries and the choice of hints as they were.
-- Which cells `stuck` lists and in what order, a summary's `file` and `line`, and the warnings of late restarts.
-- That a whole replay is left with no round trip that fits in the window (rule 4 of NOTES.md). The proofs above cover only the window's contents at each step.
-- Memory in bytes. test/memory.py compares short recordings with long ones, and lean lines with padded ones. test/large_round.py compares few plays with many.
+- After each line, no more moves wait to be trimmed than `--window` and `--undo-depth` allow, and no note's counts hold more than 1,000 cells.
+- A move leaves the window to be written only when the window is full and another move needs room, or when the level is over.
+- A restart that isn't a retry stays in the replay just when a move of its attempt has been written.
 
-The tests compare the replays of generated recordings, some with several levels or retries, with a model that keeps full positions. They compare the output of `--best` on generated rounds with a model that keeps every play, and that of `--min-note` with a model that folds the output of a run without it. They add bumps to generated rounds, and expect the same `stuck`. They play games whose undo skips bumps or takes back restarts, and expect a true replay or a refusal. They also replay a trimmed 200,000-line game of Sokoban by the game's own rules. Overflow and indexes are checked at run time where the compiler can't rule them out, and it isn't proved that a run ends.
+**A recording is followed to its end, or the run fails.**
+
+- Each line is passed whole to the parser, with all of the options' patterns. It's skipped only if it's blank, a note or a `puzzle` line. Trimming uses the `--window`, `--undo-depth` and `--trust-undos` that it's given.
+- An event is refused in just four cases: it's outside a level and isn't a start or a retry, it's an undo deeper than `--undo-depth`, it's an unclear undo without `--trust-undos`, or it's an undo, a restart or an end whose `cells` lead to the wrong position.
+- A line that can't be parsed or followed gives a nonzero exit code, and no more of the replay is written after it. If the exit code is 1, the last entry is an error with the refused line's number, and with `--best` its file.
+- A run that succeeds has followed every event that it read and ended each file's last level. Without `--best`, it has sent each entry to be printed, or with `--min-note` to be folded. With `--best`, it has sent each puzzle to be printed, in order, with its whole hint.
+
+**A hint is the best solved play of its puzzle.**
+
+- It's one play's whole replay, which starts in its puzzle's position and ends solved. No solved play of that puzzle ranks above it, and no earlier one ties with it. A puzzle lacks a hint only if none of its plays was solved.
+- A restart is a retry just when it follows an `end` or, with `--best`, is made from a solved position. It finishes any replay in progress, and starts one with the same level and starting position. From a solved position, the replay that it finishes ends solved, so the solution isn't lost.
+- The warning about CELL is given once if every file was read and no play was solved, and otherwise never.
+
+**The summaries count every play once.**
+
+- Each file is trimmed once, in the order given, and no summary or hint is written until all of them have been. Every entry of their replays goes into one play, in order, and a play is counted as soon as it ends.
+- Every play, and each of its moves, is counted in exactly one puzzle, which has its level and starting position. No two puzzles share both. They stay in order of first appearance, and a level's versions are numbered in that order.
+- A summary's `plays`, `solved`, `played` and `cut` are the totals of its puzzle's plays.
+- Each cell in `stuck` has just the moves that those plays' notes credit to it. A note credits its moves less its bumps, and a cut move is counted as a bump just when it changed no meaningful cell.
+
+**Folding changes only notes, and loses no move.**
+
+- With `--min-note N`, each entry of a replay or a hint goes through folding once, in order, and just what comes out is sent to be printed. Without the option, nothing is folded.
+- Every entry that isn't a note comes out unchanged, in order and at once. A note that isn't small comes out in its place, and leaves no small ones waiting.
+- A note of fewer than N moves only comes out just before an `end` line, so it never interrupts the kept moves.
+- At each `end` line, the notes that came out count as many moves as those that went in.
+
+### Only tested
+- **Options and input.** Only tests cover parsing the options, opening the file that you named, and splitting it into lines.
+- **The rest of parsing a line.** Only tests show that a good line is accepted, a piece's number is found, decoration is left out, a start keeps its cells, and a cell's contents are read correctly, with its meaningful pieces as they were judged.
+- **What joins the stages.** Only tests show that your options reach each stage unchanged, that held moves and waiting small notes are kept from one line to the next, and that counted plays are kept from one file to the next.
+- **The whole replay's round trips.** The proofs cover the window's contents at each step. Only tests show that a whole replay is left with no round trip that fits in the window (rule 4 of NOTES.md).
+- **The details of notes and summaries.** Only tests cover which note a cut move is counted in, that each bump's count reaches its note, and a note's other fields, folded or not. The same goes for which cells `stuck` lists and in what order, and for a summary's `file` and `line`.
+- **What `--min-note` leaves alone.** Only tests show that the exit code, the warnings, the summaries and the choice of hints stay the same.
+- **Printing.** Only tests cover the JSON and the text, how a file's name is shown, and that a retry's `start` line has its cells in their first order.
+- **Messages and exit codes.** Only tests cover the wording of messages, the warnings of late restarts, and that a refusal exits with 1 and not some other failure's code. The exit code for a failed write is tested only on a refused recording.
+- **Memory in bytes.** test/memory.py compares short recordings with long ones, and lean lines with padded ones. test/large_round.py compares few plays with many.
+
+That a play holds only one level is checked as each is made. Overflow and indexes are checked at run time where the compiler can't rule them out, and it isn't proved that a run ends.
+
+The tests compare the replays of generated recordings, some with several levels or retries, with a model that keeps full positions. They compare the output of `--best` on generated rounds with a model that keeps every play, and that of `--min-note` with a model that folds the output of a run without it. They add bumps to generated rounds, and expect the same `stuck`. They play games whose undo skips bumps or takes back restarts, and expect a true replay or a refusal. They also replay a trimmed 200,000-line game of Sokoban by the game's own rules, and try lines with 160,000 cells, 300,000 pieces and names of 5 MB.
+
+## Working on it
+Check a change with `stet prove --thorough`, and then `stet test --thorough --scripts`. NOTES.md has the rules that every change has to keep.
+
+- src/main.stet joins the command's parts, which are options.stet, reading.stet, output.stet and messages.stet.
+- src/recording.stet turns a line into an event. filter.stet, level.stet and trimmer.stet turn events into entries, and with `--best`, round.stet sorts those into plays and puzzles.
+- src/game.stet defines what a move, an undo and a restart mean, and viewer.stet what a true replay is. Only the claims use them.
+- src/end_to_end/ tests the whole command on a simulated machine, with a file for each rule or model. Its helpers are in samples.tests, outcomes.tests and sessions.tests. The scripts in test/ run the built program.
